@@ -1,0 +1,18 @@
+test "packets may arrive together" {
+  var trace = Trace()
+  for size in [1, 2, 3] { trace.add(Packet { size: u64(size), arrival: 7 }) }
+  expect trace.packets.map(packet => packet.size) == [1, 2, 3]
+}
+
+test "a time that goes backward is refused with its index" {
+  var trace = Trace()
+  trace.add(Packet { size: 1, arrival: 5 })
+  trace.add(Packet { size: 1, arrival: 9 })
+  expect trace.add(Packet { size: 1, arrival: 8 }) fails WentBackward {
+    index: 2,
+    arrival: 8,
+    previous: 9,
+  }
+
+  expect trace.packets.size == 2
+}
