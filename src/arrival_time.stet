@@ -3,6 +3,8 @@
 // Sending a byte takes 10^9 / rate nanoseconds, which is seldom a whole number. So times are kept
 // in ticks of 1 / rate nanoseconds, in each of which the rate sends exactly one nanobyte.
 import u128 { U128 }
+import ./conformance { are_exact, credit, price }
+import ./trace { Trace }
 import ./traffic { Contract, Packet, Rate, nanobytes, nanobytes_per_byte }
 
 // `due` is the theoretical arrival time: when all that has passed would have been sent, at exactly
@@ -23,7 +25,7 @@ pub spec fn Schedule.lead_at(self, time: Int) -> Int { max(@due.value() - time *
 
 // Returns whether the packet conforms, and if so moves the theoretical arrival time past it.
 pub inline fn Schedule.admit(edit self, packet: Packet) -> Bool {
-  spec lead = (old self).lead_at(packet.arrival) + packet.size * nanobytes_per_byte
+  spec lead = (old self).lead_at(packet.arrival) + price(packet)
 
   // The 128-bit arithmetic below is exact: it never wraps.
   claim result == (lead <= @tolerance.value())
@@ -41,4 +43,29 @@ pub inline fn Schedule.admit(edit self, packet: Packet) -> Bool {
 
   @due = finish
   true
+}
+
+// Returns a verdict for each packet, which is true if it conforms.
+pub fn police(contract: Contract, trace: Trace) -> List<Bool> {
+  claim are_exact(result, contract, trace.packets)
+  claim never panics
+
+  packets = trace.packets[..]
+  var schedule = Schedule(contract), verdicts = List.filled(packets.size, false)
+  for at, packet in packets {
+    invariant schedule.rate == contract.rate
+    invariant schedule.tolerance.value() == contract.burst * nanobytes_per_byte
+    invariant if at < packets.size {
+      schedule.tolerance.value() - schedule.lead_at(packets[at].arrival)
+        == credit(contract, packets, at)
+    }
+
+    invariant every i in 0..at {
+      verdicts[i] == (price(packets[i]) <= credit(contract, packets, i))
+    }
+
+    verdicts[at] = schedule.admit(packet)
+  }
+
+  verdicts
 }

@@ -1,5 +1,7 @@
 // A token bucket that's refilled lazily, when a packet arrives.
 import u128 { U128 }
+import ./conformance { are_exact, credit, price }
+import ./trace { Trace }
 import ./traffic { Contract, Packet, Rate, nanobytes, nanobytes_per_byte }
 
 // The capacity and the tokens are in nanobytes. `tokens` is what the bucket held at `refilled_at`.
@@ -31,12 +33,11 @@ pub inline fn Bucket.admit(edit self, packet: Packet) -> Bool {
   require packet.arrival >= @refilled_at
 
   spec exact = (old self).tokens_at(packet.arrival)
-  spec price = packet.size * nanobytes_per_byte
 
   // The 128-bit arithmetic below is exact: it never wraps.
-  claim result == (price <= exact)
+  claim result == (price(packet) <= exact)
   claim if result {
-    @tokens.value() == exact - price and @refilled_at == packet.arrival
+    @tokens.value() == exact - price(packet) and @refilled_at == packet.arrival
   }
 
   claim if not result { identical(self, old self) }
@@ -57,4 +58,29 @@ pub inline fn Bucket.admit(edit self, packet: Packet) -> Bool {
   @tokens = available.wrapping_sub(cost)
   @refilled_at = packet.arrival
   true
+}
+
+// Returns a verdict for each packet, which is true if it conforms.
+pub fn police(contract: Contract, trace: Trace) -> List<Bool> {
+  claim are_exact(result, contract, trace.packets)
+  claim never panics
+
+  packets = trace.packets[..]
+  var bucket = Bucket(contract), verdicts = List.filled(packets.size, false)
+  for at, packet in packets {
+    invariant bucket.rate == contract.rate
+    invariant bucket.capacity.value() == contract.burst * nanobytes_per_byte
+    invariant if at < packets.size {
+      bucket.refilled_at <= packets[at].arrival
+        and bucket.tokens_at(packets[at].arrival) == credit(contract, packets, at)
+    }
+
+    invariant every i in 0..at {
+      verdicts[i] == (price(packets[i]) <= credit(contract, packets, i))
+    }
+
+    verdicts[at] = bucket.admit(packet)
+  }
+
+  verdicts
 }
