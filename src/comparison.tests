@@ -46,3 +46,74 @@ test "every disagreement is found" {
   verdicts = Verdicts { bucket: [true, true, false, false], schedule: [false, true, false, true] }
   expect verdicts.disagreements() == [0, 3]
 }
+
+// The plain model keeps every packet that passed, and divides where the real code multiplies. It
+// returns the first nanosecond at which a packet of this size would keep every stretch within the
+// contract, or none if there's no such time.
+fn earliest_arrival(contract: Contract, passed: [Packet], size: u64) -> i128? {
+  var excess = i128(size) - i128(contract.burst), earliest = i128(0)
+  if excess > 0 { return none }
+
+  for first in reverse passed {
+    excess += i128(first.size)
+    if excess <= 0 { continue }
+    if contract.rate == 0 { return none }
+
+    rate = i128(contract.rate)
+    earliest = max(earliest, i128(first.arrival) + (excess * 1_000_000_000 + rate - 1) / rate)
+  }
+
+  earliest
+}
+
+// Random times seldom land on a rounding boundary, so most of these aim at one.
+type Timing = just_early | just_in_time | just_late | after(u64)
+data Step { size: u64, timing: Timing }
+
+fn expect_the_model(contract: Contract, steps: [Step]) {
+  var packets = List<(u64, u64)>(), passed = List<Packet>(), expected = List<Bool>(), now = u64(0)
+  for step in steps {
+    earliest = earliest_arrival(contract, passed, step.size)
+    boundary = earliest else i128(now)
+    wanted = match step.timing {
+      :just_early => boundary - 1
+      :just_in_time => boundary
+      :just_late => boundary + 1
+      :after(gap) => i128(now) + i128(gap)
+    }
+
+    // A trace can't go backward, or past the last nanosecond.
+    now = u64(min(max(wanted, i128(now)), i128(u64.max_value())))
+    conforms = earliest is some(time) and time <= i128(now)
+    packets.push((step.size, now))
+    expected.push(conforms)
+    if conforms { passed.push(Packet { size: step.size, arrival: now }) }
+  }
+
+  expect_verdicts(contract, packets, expected)
+}
+
+test "both methods match the plain model" (contract: Contract, steps: List<Step>) {
+  expect_the_model(contract, steps)
+}
+
+test "both methods match it when packets are about as large as the burst" (
+  rate: traffic.Rate,
+  steps: List<(u8, Timing)>,
+) {
+  expect_the_model(Contract { rate, burst: 255 }, steps.map(((size, timing)) => Step {
+    size,
+    timing,
+  }))
+}
+
+test "both methods match it on each side of every boundary in a long run" {
+  rate = each(1, 3, 7, 999_999_999, 1_000_000_001, 12_500_000_000, (1 << 63) - 1)
+  unit = each(1, 1 << 50)
+  timings: List<Timing> = [:just_early, :just_in_time, :just_early, :just_late]
+  steps = List.filled_by(400, i => {
+    Step { size: u64((1 + i / 2 * 37 % 1500) * unit), timing: timings[i % 4] }
+  })
+
+  expect_the_model(Contract { rate: u64(rate), burst: u64(3000 * unit) }, steps)
+}
