@@ -1,0 +1,40 @@
+// Words the results. Each function returns whole lines.
+import ./comparison { Verdicts }
+import ./trace { Trace }
+import ./traffic { Packet }
+
+// How many packets each method passed and marked, and then any that they disagree on.
+pub fn summary(replayed: Trace, verdicts: Verdicts) -> Text {
+  "{replayed.packets.size.with_noun("packet", "packets")}\n"
+    + "token bucket:      {counts(verdicts.bucket)}\n"
+    + "arrival-time test: {counts(verdicts.schedule)}\n"
+    + "{verdicts.disagreements().size.with_noun("disagreement", "disagreements")}\n"
+    + disagreements(replayed, verdicts)
+}
+
+// One line for each packet that the methods disagree on.
+pub fn disagreements(replayed: Trace, verdicts: Verdicts) -> Text {
+  var lines = ""
+  for index in verdicts.disagreements() {
+    lines.add("disagreement on {describe(index, replayed.packets[index])}: ")
+    lines.add("the token bucket {action(verdicts.bucket[index])} it, ")
+    lines.add("and the arrival-time test {action(verdicts.schedule[index])} it\n")
+  }
+
+  lines
+}
+
+pub fn marked(index: Int, packet: Packet) -> Text { "marked {describe(index, packet)}\n" }
+
+fn describe(index: Int, packet: Packet) -> Text {
+  "packet {index} ({packet.size} B at {packet.arrival} ns)"
+}
+
+fn action(conforms: Bool) -> Str {
+  if conforms { "passes" } else { "marks" }
+}
+
+fn counts(verdicts: [Bool]) -> Text {
+  passed = verdicts.count(conforms => conforms)
+  "{passed} passed, {verdicts.size - passed} marked"
+}
