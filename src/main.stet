@@ -4,6 +4,7 @@ import cli
 import io
 import ./comparison
 import ./report
+import ./stopwatch
 import ./trace { Trace }
 import ./trace_file
 import ./traffic { Contract, Rate }
@@ -37,7 +38,8 @@ fn read_trace(file: cli.FileOrDash?) -> Trace {
 // Returns whether the methods agreed on every packet.
 fn replay(options: Replay) -> Bool {
   recorded = read_trace(options.file)
-  verdicts = comparison.compare(Contract { rate: options.rate, burst: options.burst }, recorded)
+  contract = Contract { rate: options.rate, burst: options.burst }
+  verdicts = comparison.compare(contract, recorded)
   io.with_stdout(add => {
     if options.list_marked {
       for index, packet in recorded.packets {
@@ -46,6 +48,7 @@ fn replay(options: Replay) -> Bool {
     }
 
     add(report.summary(recorded, verdicts))
+    if not recorded.packets.is_empty() { add(report.times(stopwatch.measure(contract, recorded))) }
   })
 
   verdicts.disagreements().is_empty()

@@ -11,11 +11,15 @@ const thirds = """
   1 1000000000
   """
 
+// The simulated clock stands still while the methods run. test/run.sh has real times.
 const thirds_summary = """
   6 packets
   token bucket:      4 passed, 2 marked
   arrival-time test: 4 passed, 2 marked
   0 disagreements
+  token bucket:      0.00 ns per packet
+  arrival-time test: 0.00 ns per packet
+  faster: too quick to measure
 
   """
 
@@ -44,7 +48,7 @@ test "marked packets are listed on request" with scenarios {
   })
 }
 
-test "an empty trace has nothing to mark" with scenarios {
+test "an empty trace has nothing to mark or to time" with scenarios {
   with_tool(() => {
     expect run_command("replay --rate 3 --burst 2", input: "") == CommandResult {
       stdout: """

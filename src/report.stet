@@ -1,5 +1,6 @@
 // Words the results. Each function returns whole lines.
 import ./comparison { Verdicts }
+import ./stopwatch { Speeds }
 import ./trace { Trace }
 import ./traffic { Packet }
 
@@ -22,6 +23,21 @@ pub fn disagreements(replayed: Trace, verdicts: Verdicts) -> Text {
   }
 
   lines
+}
+
+pub fn times(speeds: Speeds) -> Text {
+  "token bucket:      {speeds.bucket_ns.to_fixed(2)} ns per packet\n"
+    + "arrival-time test: {speeds.schedule_ns.to_fixed(2)} ns per packet\n"
+    + "faster: {winner(speeds)}\n"
+}
+
+fn winner(speeds: Speeds) -> Text {
+  match speeds.schedule_is {
+    :faster(ratio) => "arrival-time test, {ratio.to_fixed(2)}x"
+    :slower(ratio) => "token bucket, {(1.0 / ratio).to_fixed(2)}x"
+    :inconclusive(_) => "too close to tell"
+    :too_short => "too quick to measure"
+  }
 }
 
 pub fn marked(index: Int, packet: Packet) -> Text { "marked {describe(index, packet)}\n" }

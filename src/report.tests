@@ -16,3 +16,16 @@ test "each disagreement is reported with its packet" {
 
     """
 }
+
+test "the faster method is named, whichever it is" {
+  expect times(Speeds { bucket_ns: 3.0, schedule_ns: 2.0, schedule_is: :faster(1.5) }) == """
+    token bucket:      3.00 ns per packet
+    arrival-time test: 2.00 ns per packet
+    faster: arrival-time test, 1.50x
+
+    """
+  expect winner(Speeds { bucket_ns: 2.0, schedule_ns: 4.0, schedule_is: :slower(0.5) })
+    == "token bucket, 2.00x"
+  expect winner(Speeds { bucket_ns: 2.0, schedule_ns: 2.0, schedule_is: :inconclusive(1.0) })
+    == "too close to tell"
+}

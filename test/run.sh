@@ -11,6 +11,9 @@ grep -qx 'token bucket:      2500627 passed, 2499373 marked' out
 grep -qx 'arrival-time test: 2500627 passed, 2499373 marked' out
 grep -qx '0 disagreements' out
 
+# A time of zero would mean that the compiler had dropped the work.
+test "$(awk '/ns per packet$/ && $(NF - 3) > 0' out | wc -l)" -eq 2
+
 echo '1000 1799300000000000000' >> trace
 code=0
 "$PROGRAM" replay --rate 125000001 --burst 3000 < trace > out 2> err || code=$?
