@@ -13,13 +13,13 @@ const thirds = """
 
 // The simulated clock stands still while the methods run. test/run.sh has real times.
 const thirds_summary = """
-  6 packets
+  packets:           6
   token bucket:      4 passed, 2 marked
   arrival-time test: 4 passed, 2 marked
-  0 disagreements
+  disagreements:     0
   token bucket:      0.00 ns per packet
   arrival-time test: 0.00 ns per packet
-  faster: too quick to measure
+  faster:            too quick to measure
 
   """
 
@@ -52,10 +52,10 @@ test "an empty trace has nothing to mark or to time" with scenarios {
   with_tool(() => {
     expect run_command("replay --rate 3 --burst 2", input: "") == CommandResult {
       stdout: """
-        0 packets
+        packets:           0
         token bucket:      0 passed, 0 marked
         arrival-time test: 0 passed, 0 marked
-        0 disagreements
+        disagreements:     0
 
         """,
     }

@@ -6,10 +6,10 @@ import ./traffic { Packet }
 
 // How many packets each method passed and marked, and then any that they disagree on.
 pub fn summary(replayed: Trace, verdicts: Verdicts) -> Text {
-  "{replayed.packets.size.with_noun("packet", "packets")}\n"
+  "packets:           {replayed.packets.size}\n"
     + "token bucket:      {counts(verdicts.bucket)}\n"
     + "arrival-time test: {counts(verdicts.schedule)}\n"
-    + "{verdicts.disagreements().size.with_noun("disagreement", "disagreements")}\n"
+    + "disagreements:     {verdicts.disagreements().size}\n"
     + disagreements(replayed, verdicts)
 }
 
@@ -28,7 +28,7 @@ pub fn disagreements(replayed: Trace, verdicts: Verdicts) -> Text {
 pub fn times(speeds: Speeds) -> Text {
   "token bucket:      {speeds.bucket_ns.to_fixed(2)} ns per packet\n"
     + "arrival-time test: {speeds.schedule_ns.to_fixed(2)} ns per packet\n"
-    + "faster: {winner(speeds)}\n"
+    + "faster:            {winner(speeds)}\n"
 }
 
 fn winner(speeds: Speeds) -> Text {

@@ -7,10 +7,10 @@ test "each disagreement is reported with its packet" {
 
   verdicts = Verdicts { bucket: [true, true, false], schedule: [false, true, true] }
   expect summary(replayed, verdicts) == """
-    3 packets
+    packets:           3
     token bucket:      2 passed, 1 marked
     arrival-time test: 2 passed, 1 marked
-    2 disagreements
+    disagreements:     2
     disagreement on packet 0 (10 B at 1000 ns): the token bucket passes it, and the arrival-time test marks it
     disagreement on packet 2 (30 B at 3000 ns): the token bucket marks it, and the arrival-time test passes it
 
@@ -21,7 +21,7 @@ test "the faster method is named, whichever it is" {
   expect times(Speeds { bucket_ns: 3.0, schedule_ns: 2.0, schedule_is: :faster(1.5) }) == """
     token bucket:      3.00 ns per packet
     arrival-time test: 2.00 ns per packet
-    faster: arrival-time test, 1.50x
+    faster:            arrival-time test, 1.50x
 
     """
   expect winner(Speeds { bucket_ns: 2.0, schedule_ns: 4.0, schedule_is: :slower(0.5) })

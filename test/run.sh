@@ -9,7 +9,7 @@ awk 'BEGIN { for (i = 0; i < 5000000; i++) printf "1000 17993000%011.0f\n", i * 
 "$PROGRAM" replay --rate 125000001 --burst 3000 trace > out
 grep -qx 'token bucket:      2500627 passed, 2499373 marked' out
 grep -qx 'arrival-time test: 2500627 passed, 2499373 marked' out
-grep -qx '0 disagreements' out
+grep -qx 'disagreements:     0' out
 
 # A time of zero would mean that the compiler had dropped the work.
 test "$(awk '/ns per packet$/ && $(NF - 3) > 0' out | wc -l)" -eq 2
