@@ -11,7 +11,7 @@ const thirds = """
   1 1000000000
   """
 
-// The simulated clock stands still while the methods run. test/run.sh has real times.
+// The simulated clock stands still while the methods run. The scripts in test/ have real times.
 const thirds_summary = """
   packets:           6
   token bucket:      4 passed, 2 marked
@@ -93,5 +93,33 @@ test "the contract has to be given, and in range" with scenarios {
       outcome = run_command("replay {contract} thirds")
       expect outcome.exit_code == 2 and outcome.stdout == ""
     }
+  })
+}
+
+test "bench has a row for each load" with scenarios {
+  with_tool(() => {
+    // A trace's first packet finds the bucket full, so it always passes.
+    expect run_command("bench --rate 7 --burst 900 --packets 1") == CommandResult {
+      stdout: """
+        rate 7 B/s, burst 900 B, 1 packet a trace, times per packet
+        trace        load  marked  disagreements   bucket  arrival-time  faster
+        sparse         1%       0              0  0.00 ns       0.00 ns  too quick to measure
+        light         50%       0              0  0.00 ns       0.00 ns  too quick to measure
+        matched      100%       0              0  0.00 ns       0.00 ns  too quick to measure
+        overloaded   200%       0              0  0.00 ns       0.00 ns  too quick to measure
+        saturating  1000%       0              0  0.00 ns       0.00 ns  too quick to measure
+
+        """,
+    }
+  })
+}
+
+test "bench refuses traces that can't be made" with scenarios {
+  with_tool(() => {
+    expect run_command("bench --rate 0")
+      == refusal("a load can't be made for a rate or a burst of 0")
+    expect run_command("bench --rate 1 --packets 300000")
+      == refusal("at this rate, that many packets would take over 2^64 ns")
+    expect run_command("bench --packets 0").exit_code == 2
   })
 }

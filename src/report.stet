@@ -1,8 +1,10 @@
 // Words the results. Each function returns whole lines.
+import unicode
 import ./comparison { Verdicts }
 import ./stopwatch { Speeds }
+import ./synthetic { Load }
 import ./trace { Trace }
-import ./traffic { Packet }
+import ./traffic { Contract, Packet }
 
 // How many packets each method passed and marked, and then any that they disagree on.
 pub fn summary(replayed: Trace, verdicts: Verdicts) -> Text {
@@ -29,6 +31,34 @@ pub fn times(speeds: Speeds) -> Text {
   "token bucket:      {speeds.bucket_ns.to_fixed(2)} ns per packet\n"
     + "arrival-time test: {speeds.schedule_ns.to_fixed(2)} ns per packet\n"
     + "faster:            {winner(speeds)}\n"
+}
+
+pub fn bench_heading(contract: Contract, packets: Int) -> Text {
+  noun = if packets == 1 { "packet" } else { "packets" }
+  "rate {contract.rate} B/s, burst {contract.burst} B, {packets} {noun} a trace, times per packet\n"
+}
+
+// The results for one generated trace.
+pub data Row { load: Load, verdicts: Verdicts, speeds: Speeds }
+
+pub fn load_table(rows: [Row]) -> Text {
+  var cells: List<List<Text>> = [
+    ["trace", "load", "marked", "disagreements", "bucket", "arrival-time", "faster"],
+  ]
+
+  for row in rows {
+    cells.push([
+      row.load.name,
+      "{row.load.percent}%",
+      "{row.verdicts.bucket.count(conforms => not conforms)}",
+      "{row.verdicts.disagreements().size}",
+      "{row.speeds.bucket_ns.to_fixed(2)} ns",
+      "{row.speeds.schedule_ns.to_fixed(2)} ns",
+      winner(row.speeds),
+    ])
+  }
+
+  unicode.format_table(cells, [:left, :right, :right, :right, :right, :right])
 }
 
 fn winner(speeds: Speeds) -> Text {

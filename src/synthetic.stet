@@ -7,7 +7,7 @@ import ./traffic { Contract, Packet }
 pub table Load | percent: Int {
   sparse       | 1
   light        | 50
-  at_rate      | 100
+  matched      | 100
   overloaded   | 200
   saturating   | 1000
 }

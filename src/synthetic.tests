@@ -1,3 +1,5 @@
+import ./comparison
+
 const gigabit = Contract { rate: 125_000_000, burst: 15_000 }
 
 test "a trace offers the load that it's named for, even with gaps under a nanosecond" {
@@ -36,4 +38,16 @@ test "any contract gives a trace, unless it allows nothing" (
 
 test "a trace that would outlast the clock is refused" {
   expect generate(Contract { rate: 1, burst: 1500 }, :sparse, 300_000, 1) fails :out_of_time
+}
+
+// Small packets fit where large ones don't, so more than a tenth of the packets pass.
+test "a tenth of a saturating trace's bytes pass" {
+  made = generate(gigabit, :saturating, 100_000, 1)
+  var offered = 0, passed = 0
+  for index, conforms in comparison.compare(gigabit, made).bucket {
+    offered += Int(made.packets[index].size)
+    if conforms { passed += Int(made.packets[index].size) }
+  }
+
+  expect 0.099 < F64(passed) / F64(offered) < 0.101
 }
