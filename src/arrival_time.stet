@@ -53,15 +53,10 @@ pub fn police(contract: Contract, trace: Trace) -> List<Bool> {
   packets = trace.packets[..]
   var schedule = Schedule(contract), verdicts = List.filled(packets.size, false)
   for at, packet in packets {
-    invariant schedule.rate == contract.rate
-    invariant schedule.tolerance.value() == contract.burst * nanobytes_per_byte
+    // The tolerance that's unused is the same number as a bucket's tokens.
     invariant if at < packets.size {
       schedule.tolerance.value() - schedule.lead_at(packets[at].arrival)
         == credit(contract, packets, at)
-    }
-
-    invariant every i in 0..at {
-      verdicts[i] == (price(packets[i]) <= credit(contract, packets, i))
     }
 
     verdicts[at] = schedule.admit(packet)

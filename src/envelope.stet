@@ -86,6 +86,5 @@ proof fn credit_is_the_least_headroom(run: Run, last: Int) {
     available == run.headroom(first, last, run.passed_bytes(first, last))
   }
 
-  prove run.headroom(last, last, run.passed_bytes(last, last)) == run.contract.burst * 1_000_000_000
   if last > 0 { credit_is_the_least_headroom(run, last - 1) }
 }

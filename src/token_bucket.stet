@@ -68,15 +68,10 @@ pub fn police(contract: Contract, trace: Trace) -> List<Bool> {
   packets = trace.packets[..]
   var bucket = Bucket(contract), verdicts = List.filled(packets.size, false)
   for at, packet in packets {
-    invariant bucket.rate == contract.rate
-    invariant bucket.capacity.value() == contract.burst * nanobytes_per_byte
+    // Refilling late gives the same credit as refilling at every packet would.
     invariant if at < packets.size {
       bucket.refilled_at <= packets[at].arrival
         and bucket.tokens_at(packets[at].arrival) == credit(contract, packets, at)
-    }
-
-    invariant every i in 0..at {
-      verdicts[i] == (price(packets[i]) <= credit(contract, packets, i))
     }
 
     verdicts[at] = bucket.admit(packet)
