@@ -12,3 +12,12 @@
 5. A trace whose time goes backward is refused with that packet's index, even if the packet before it was marked.
 6. A marked packet leaves both methods' states as they were.
 7. Deciding a packet never touches the heap.
+
+## Other rules
+- A packet that needs exactly the credit that's there passes. An empty packet always passes, and one that's larger than the burst size never does.
+- Packets may share an arrival time, and are then decided in the order that they're listed.
+- `replay` accepts a rate of 0, which passes one burst for all time, and a burst of 0. `bench` refuses both, and also a trace that would take over 2^64 ns.
+- `bench` makes no packet larger than the burst size.
+- The first bad line refuses the whole trace, and nothing is printed but the error. That gives the line's number, and for a backward time also the packet's index, which doesn't count skipped lines.
+- An empty trace is valid, and isn't timed.
+- `--list-marked` lists the token bucket's verdicts.
