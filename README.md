@@ -18,7 +18,7 @@ Each line has a packet's size in bytes and its arrival time in nanoseconds. The 
 
 Name a file to read that in place of standard input. Blank lines and lines that begin with `#` are skipped, and packets are numbered from 0. Sizes, times and the burst go up to 2^64 − 1, and the rate to 2^63 − 1. The trace is held in memory, at 16 bytes a packet.
 
-The exit code is 0 if the methods agree, 1 if they don't, and 2 for a bad option or trace, such as one whose time goes backward.
+The exit code is 0 if the methods agree, 1 if they don't, and 2 for a bad option, output that can't be written, or a bad trace, such as one whose time goes backward.
 
 ## Benchmark from sparse to saturating
 `bench` makes five traces with random (Poisson) arrivals and sizes from 64 to 1,500 bytes. `load` is the rate that a trace offers, as a share of the contract's. It takes `--rate`, `--burst`, `--packets` and `--seed`.
@@ -36,7 +36,7 @@ A time is the median of repeated passes over the whole trace, divided by its pac
 
 ## What's proved
 For every rate, burst size and trace:
-- Both methods give every packet the same verdict, and neither overflows or panics.
+- Both methods give every packet the same verdict, with no overflow or panic.
 - No credit is invented. Over any stretch of the trace, the bytes that pass are at most the burst size plus the rate multiplied by the time, in exact arithmetic.
 - No credit is lost. A packet is marked only if passing it would have put some stretch over that limit.
 - The bucket never holds more than the burst size.

@@ -1,5 +1,5 @@
-// The command line. Exits with 1 if the methods disagree on a packet, and with 2 for a bad option
-// or a trace that can't be used.
+// The command line. Exits with 1 if the methods disagree on a packet, and with 2 for a bad option,
+// a trace that can't be used or output that can't be written.
 import cli
 import io
 import ./comparison
