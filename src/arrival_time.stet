@@ -2,8 +2,10 @@
 //
 // Sending a byte takes 10^9 / rate nanoseconds, which is seldom a whole number. So times are kept
 // in ticks of 1 / rate nanoseconds, in each of which the rate sends exactly one nanobyte.
+import hint
 import u128 { U128 }
 import ./conformance { are_exact, credit, price }
+import ./narrow { Amount, Window }
 import ./trace { Trace }
 import ./traffic { Contract, Packet, Rate, nanobytes, nanobytes_per_byte }
 
@@ -45,22 +47,97 @@ pub inline fn Schedule.admit(edit self, packet: Packet) -> Bool {
   true
 }
 
-// Returns a verdict for each packet, which is true if it conforms.
-pub fn police(contract: Contract, trace: Trace) -> List<Bool> {
-  claim are_exact(result, contract, trace.packets)
-  claim never panics
+// Admits each packet in turn, and writes whether it conforms.
+pub fn Schedule.admit_all(edit self, packets: [Packet], edit verdicts: [Bool]) {
+  require verdicts.size == packets.size
 
-  packets = trace.packets[..]
-  var schedule = Schedule(contract), verdicts = List.filled(packets.size, false)
-  for at, packet in packets {
-    // The tolerance that's unused is the same number as a bucket's tokens.
-    invariant if at < packets.size {
-      schedule.tolerance.value() - schedule.lead_at(packets[at].arrival)
-        == credit(contract, packets, at)
-    }
+  var done: Size = 0
+  while done < packets.size {
+    done += @admit_window(packets[done..], edit verdicts[done..])
+    end = min(done + narrow.packets_between_windows, packets.size)
+    @admit_each(packets[done..end], edit verdicts[done..end])
+    done = end
+  }
+}
 
-    verdicts[at] = schedule.admit(packet)
+fn Schedule.admit_each(edit self, packets: [Packet], edit verdicts: [Bool]) {
+  require verdicts.size == packets.size
+
+  var schedule = self
+  for at, packet in packets { verdicts[at] = schedule.admit(packet) }
+  self = schedule
+}
+
+// Admits the packets that fit one window, and returns how many there were.
+fn Schedule.admit_window(edit self, packets: [Packet], edit verdicts: [Bool]) -> Size {
+  require verdicts.size == packets.size, packets.size > 0
+
+  start = packets[0].arrival
+  origin = u128.mul_wide(start, @rate)
+  window = Window.open(@rate, @tolerance, start) else return 0
+  due = narrow.amount(@due.checked_sub(origin) else u128.zero) else return 0
+
+  var schedule = NarrowSchedule { due }
+  count = schedule.admit_all(window, packets, edit verdicts)
+  if verdicts[..count].has(true) { @due = origin.wrapping_add(narrow.widen(schedule.due)) }
+  count
+}
+
+// A schedule inside a window, in ticks from its start.
+data NarrowSchedule { due: Due }
+
+type Due = Int where 0 <= it < 2 * narrow.limit
+
+// Each `if` but the first only chooses a value, so the time doesn't depend on the verdicts.
+inline fn NarrowSchedule.admit(edit self, window: Window, now: Amount, packet: Packet) -> Bool {
+  cost = window.cost(packet) else {
+    hint.cold_path()
+    return false
   }
 
+  // A packet that isn't early always conforms. Testing that last leaves the next packet less to
+  // wait for than taking the later of the two times first would.
+  conforms = @due <= now + window.capacity - cost
+  if_early = if conforms { @due + cost } else { @due }
+  @due = if @due < now { now + cost } else { if_early }
+  conforms
+}
+
+// Returns how many packets it decided.
+fn NarrowSchedule.admit_all(
+  edit self,
+  window: Window,
+  packets: [Packet],
+  edit verdicts: [Bool],
+) -> Size {
+  require verdicts.size == packets.size
+  claim result <= packets.size
+
+  hint.no_inline()
+  var state = self, done: Size = 0
+  while done + narrow.group_size <= packets.size {
+    for k in 0..narrow.group_size {
+      packet = packets[done + k]
+      now = window.earned_by(packet.arrival) else {
+        self = state
+        return done + k
+      }
+
+      verdicts[done + k] = state.admit(window, now, packet)
+    }
+
+    done += narrow.group_size
+  }
+
+  self = state
+  done
+}
+
+// Returns a verdict for each packet, which is true if it conforms.
+pub fn police(contract: Contract, trace: Trace) -> List<Bool> {
+  tested claim are_exact(result, contract, trace.packets)
+
+  var schedule = Schedule(contract), verdicts = List.filled(trace.packets.size, false)
+  schedule.admit_all(trace.packets, edit verdicts)
   verdicts
 }

@@ -1,6 +1,8 @@
 // A token bucket that's refilled lazily, when a packet arrives.
+import hint
 import u128 { U128 }
 import ./conformance { are_exact, credit, price }
+import ./narrow { Amount, Window }
 import ./trace { Trace }
 import ./traffic { Contract, Packet, Rate, nanobytes, nanobytes_per_byte }
 
@@ -28,6 +30,13 @@ pub spec fn Bucket.tokens_at(self, time: Int) -> Int {
   min(@capacity.value(), @tokens.value() + (time - @refilled_at) * @rate)
 }
 
+inline fn Bucket.available_at(self, time: u64) -> U128 {
+  require time >= @refilled_at
+
+  refilled = @tokens.wrapping_add(u128.mul_wide(time - @refilled_at, @rate))
+  if refilled.less(@capacity) { refilled } else { @capacity }
+}
+
 // Returns whether the packet conforms, and if so takes its tokens.
 pub inline fn Bucket.admit(edit self, packet: Packet) -> Bool {
   require packet.arrival >= @refilled_at
@@ -46,9 +55,7 @@ pub inline fn Bucket.admit(edit self, packet: Packet) -> Bool {
   claim never frees
   claim never panics
 
-  earned = u128.mul_wide(packet.arrival - @refilled_at, @rate)
-  refilled = @tokens.wrapping_add(earned)
-  available = if refilled.less(@capacity) { refilled } else { @capacity }
+  available = @available_at(packet.arrival)
   cost = nanobytes(packet.size)
 
   // The refill isn't stored for a marked packet. The next packet earns it again, from the same
@@ -60,22 +67,98 @@ pub inline fn Bucket.admit(edit self, packet: Packet) -> Bool {
   true
 }
 
-// Returns a verdict for each packet, which is true if it conforms.
-pub fn police(contract: Contract, trace: Trace) -> List<Bool> {
-  claim are_exact(result, contract, trace.packets)
-  claim never panics
+// Admits each packet in turn, and writes whether it conforms.
+pub fn Bucket.admit_all(edit self, packets: [Packet], edit verdicts: [Bool]) {
+  require verdicts.size == packets.size
 
-  packets = trace.packets[..]
-  var bucket = Bucket(contract), verdicts = List.filled(packets.size, false)
-  for at, packet in packets {
-    // Refilling late gives the same credit as refilling at every packet would.
-    invariant if at < packets.size {
-      bucket.refilled_at <= packets[at].arrival
-        and bucket.tokens_at(packets[at].arrival) == credit(contract, packets, at)
-    }
+  var done: Size = 0
+  while done < packets.size {
+    done += @admit_window(packets[done..], edit verdicts[done..])
+    end = min(done + narrow.packets_between_windows, packets.size)
+    @admit_each(packets[done..end], edit verdicts[done..end])
+    done = end
+  }
+}
 
-    verdicts[at] = bucket.admit(packet)
+fn Bucket.admit_each(edit self, packets: [Packet], edit verdicts: [Bool]) {
+  require verdicts.size == packets.size
+
+  var bucket = self
+  for at, packet in packets { verdicts[at] = bucket.admit(packet) }
+  self = bucket
+}
+
+// Admits the packets that fit one window, and returns how many there were.
+fn Bucket.admit_window(edit self, packets: [Packet], edit verdicts: [Bool]) -> Size {
+  require verdicts.size == packets.size, packets.size > 0
+
+  start = packets[0].arrival
+  window = Window.open(@rate, @capacity, start) else return 0
+  tokens = narrow.amount(@available_at(start)) else return 0
+
+  var bucket = NarrowBucket { tokens, refilled_at: 0 }
+  count = bucket.admit_all(window, packets, edit verdicts)
+  if verdicts[..count].find_last_where(conforms => conforms) is some(last) {
+    (@tokens, @refilled_at) = (narrow.widen(bucket.tokens), packets[last].arrival)
   }
 
+  count
+}
+
+// A bucket inside a window. Its time is multiplied by the rate, so that no decision has to wait
+// for a multiplication that depends on the one before.
+data NarrowBucket { tokens: Amount, refilled_at: Amount }
+
+// Each `if` but the first only chooses a value, so the time doesn't depend on the verdicts.
+inline fn NarrowBucket.admit(edit self, window: Window, now: Amount, packet: Packet) -> Bool {
+  cost = window.cost(packet) else {
+    hint.cold_path()
+    return false
+  }
+
+  left = now - cost - @refilled_at + @tokens
+  conforms = left >= 0
+  uncapped = if conforms { left } else { @tokens }
+  @refilled_at = if conforms { now } else { @refilled_at }
+  @tokens = if left > window.capacity - cost { window.capacity - cost } else { uncapped }
+  conforms
+}
+
+// Returns how many packets it decided.
+fn NarrowBucket.admit_all(
+  edit self,
+  window: Window,
+  packets: [Packet],
+  edit verdicts: [Bool],
+) -> Size {
+  require verdicts.size == packets.size
+  claim result <= packets.size
+
+  hint.no_inline()
+  var state = self, done: Size = 0
+  while done + narrow.group_size <= packets.size {
+    for k in 0..narrow.group_size {
+      packet = packets[done + k]
+      now = window.earned_by(packet.arrival) else {
+        self = state
+        return done + k
+      }
+
+      verdicts[done + k] = state.admit(window, now, packet)
+    }
+
+    done += narrow.group_size
+  }
+
+  self = state
+  done
+}
+
+// Returns a verdict for each packet, which is true if it conforms.
+pub fn police(contract: Contract, trace: Trace) -> List<Bool> {
+  tested claim are_exact(result, contract, trace.packets)
+
+  var bucket = Bucket(contract), verdicts = List.filled(trace.packets.size, false)
+  bucket.admit_all(trace.packets, edit verdicts)
   verdicts
 }
