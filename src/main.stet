@@ -3,11 +3,12 @@
 import cli
 import io
 import ./comparison
+import ./pieces
 import ./report
 import ./stopwatch
 import ./synthetic { Load }
 import ./trace { Trace }
-import ./trace_file
+import ./trace_file { BadLine }
 import ./traffic { Contract, Rate }
 
 // Compares a token bucket with a theoretical-arrival-time test.
@@ -35,13 +36,10 @@ Command is cli.Cli
 Bench is cli.Cli
 Replay is cli.Cli { file as "FILE" }
 
-data BadLine { number: Int, problem: trace_file.Problem }
-
 fn read_trace(file: cli.FileOrDash?) -> Trace {
-  var recorded = Trace(), number = 0
-  io.reader_or_stdin(file?.path()).each_line(line => {
-    number += 1
-    trace_file.add_line(edit recorded, line) catch problem { fail BadLine { number, problem } }
+  var recorded = Trace(), lines = 0
+  pieces.each_from_stream(io.reader_or_stdin(file?.path()), text => {
+    lines = trace_file.add_lines(edit recorded, text, lines)
   })
 
   recorded

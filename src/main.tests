@@ -40,6 +40,15 @@ test "a trace is replayed from a file or from standard input" with scenarios {
   })
 }
 
+test "a byte-order mark is dropped, but only at the start" with scenarios {
+  with_tool(() => {
+    expect run_command("replay --rate 3 --burst 2", input: "\u{feff}" + thirds)
+      == CommandResult { stdout: thirds_summary }
+    expect run_command("replay --rate 3 --burst 2", input: "1 0\n\u{feff}1 0")
+      == refusal("line 2: the size isn't a whole number from 0 to 18446744073709551615")
+  })
+}
+
 test "marked packets are listed on request" with scenarios {
   with_tool(() => {
     listed = "marked packet 1 (1 B at 333333333 ns)\nmarked packet 4 (1 B at 999999999 ns)\n"

@@ -35,3 +35,19 @@ pub fn Trace.add(edit self, packet: Packet) {
 
   @packets.push(packet)
 }
+
+// Adds a packet for each size and time, or returns false and adds none if a time goes backward.
+pub simd fn Trace.add_all(edit self, sizes: [u32], arrivals: [u64]) -> Bool {
+  require sizes.size == arrivals.size
+
+  var is_backward = false
+  for i in 1..arrivals.size { is_backward |= arrivals[i] < arrivals[i - 1] }
+  if @packets.last() is some(last) and arrivals.first() is some(first) {
+    is_backward |= first < last.arrival
+  }
+
+  if is_backward { return false }
+
+  for i, arrival in arrivals { @packets.push(Packet { size: sizes[i], arrival }) }
+  true
+}

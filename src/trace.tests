@@ -16,3 +16,10 @@ test "a time that goes backward is refused with its index" {
 
   expect trace.packets.size == 2
 }
+
+test "several packets are added together, unless any goes backward" {
+  var trace = Trace()
+  expect trace.add_all([1, 2], [5, 9])
+  expect not trace.add_all([3, 4], [8, 9]) and not trace.add_all([3, 4], [10, 9])
+  expect trace.packets == [Packet { size: 1, arrival: 5 }, Packet { size: 2, arrival: 9 }]
+}

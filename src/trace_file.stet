@@ -1,6 +1,7 @@
 // Reads a recorded trace. Each line has a packet's size in bytes and then its arrival time in
 // nanoseconds, with spaces or tabs between them. Blank lines and those that begin with # are
 // skipped.
+import ./line_shape { Shape }
 import ./trace { Trace, WentBackward }
 import ./traffic { Packet }
 
@@ -17,12 +18,56 @@ Problem is Shown {
   }
 }
 
-// Adds the line's packet to the trace, if it has one.
-pub fn add_line(edit recorded: Trace, line: [u8]) {
+// Lines are numbered from 1.
+pub data BadLine { number: Int, problem: Problem }
+
+// Adds the packets on some whole lines to the trace, and returns the number of the last line.
+// `lines_before` is how many came before the text. Only `add_line` refuses a line, since a block
+// with a bad line in it is declined.
+pub fn add_lines(edit recorded: Trace, text: [u8], lines_before: Int) -> Int {
+  var at: Size = 0, number = lines_before, next_try = lines_before + lines_before_first_block
+  while at < text.size {
+    line = text[at..min(at + text[at..].find_or_end('\n') + 1, text.size)]
+    at += line.size
+    number += 1
+    added = add_line(edit recorded, line) catch problem { fail BadLine { number, problem } }
+    if number < next_try { continue }
+
+    packet = added else continue
+    if Shape.of(line, packet.arrival) is some(shape) {
+      had = recorded.packets.size
+      at = add_blocks(edit recorded, shape, text, at)
+      number += recorded.packets.size - had
+    }
+
+    // The declined block is read a line at a time, and so a ragged file wastes few tries.
+    next_try = number + line_shape.block_size
+  }
+
+  number
+}
+
+// A block can't start in the text's first 32 bytes, and a packet's line has at least 4.
+const lines_before_first_block = 8
+
+// Adds blocks of lines from `start` until one is declined, and returns where that one starts.
+fn add_blocks(edit recorded: Trace, shape: Shape, text: [u8], start: Size) -> Size {
+  var block = line_shape.Block {}, at = start
+  while shape.read_block(text, at, edit block) is some(end) {
+    if not recorded.add_all(block.sizes[..block.count], block.arrivals[..block.count]) { break }
+    at = end
+  }
+
+  at
+}
+
+// Adds the line's packet to the trace and returns it, if it has one.
+fn add_line(edit recorded: Trace, line: [u8]) -> Packet? {
   claim never panics
 
-  packet = parse_line(line) else return
+  packet = try parse_line(line)
   recorded.add(packet) catch backward { fail Problem.went_backward(backward) }
+  packet
 }
 
 fn parse_line(line: [u8]) -> Packet? {

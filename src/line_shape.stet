@@ -1,0 +1,187 @@
+// Reads a block of lines that look alike, with vector instructions. Times only go forward, so a
+// line nearly always differs from the last only in its size and in its time's last 16 digits. This
+// module never refuses a line. It declines the block, and leaves that to trace_file.stet.
+import masks
+
+// The most lines in a block.
+pub const block_size = 128
+
+// The sizes and arrival times on `count` lines.
+pub data Block {
+  count: Int where 0 <= it <= block_size = 0,
+  sizes: [u32; block_size] = [0; block_size],
+  arrivals: [u64; block_size] = [0; block_size],
+}
+
+const tail_size = 32
+
+// A line is a size of one to eight digits, and then a tail of `length` bytes. Each of the 32 bytes
+// that end with the tail differs from `template` by at most `leeway`, by exclusive or. The time's
+// last 16 digits start `digits_from` bytes before the end, where `digit_mask` picks their values,
+// and `earliest` is what any digits before those are worth.
+pub type Shape {
+  length: Int where 1 <= it <= tail_size,
+  template: [u8; tail_size],
+  leeway: [u8; tail_size],
+  digits_from: Int where 16 <= it <= tail_size,
+  digit_mask: [u8; 16],
+  earliest: Earliest,
+}
+
+const ten_to_the_16: u64 = 10_000_000_000_000_000
+const digits = ascii_set("0123456789")
+
+// This leaves room to add anything that `convert` returns for 16 more digits.
+type Earliest = u64 where it <= 1800 * ten_to_the_16
+
+// The shape of a valid line with this arrival time, if it has one. `line` includes its LF.
+pub fn Shape.of(line: [u8], arrival: u64) -> Shape? {
+  tail = line[line.skip(0, digits)..]
+  ending = tail.size - tail.trim_end().size
+  earliest = try Earliest.of(arrival.round_down(ten_to_the_16))
+  if tail.size == line.size or tail.size > tail_size or not tail.ends_with("\n") { return none }
+  if ending > 16 { return none }
+
+  var template = [u8(0); tail_size], leeway = [u8(255); tail_size], digit_mask = [u8(0); 16]
+  digits_from = ending + 16
+  for at, byte in tail {
+    from_end = tail.size - at
+    if byte.is_digit() and from_end <= digits_from {
+      (template[tail_size - from_end], leeway[tail_size - from_end]) = ('0', 9)
+      digit_mask[digits_from - from_end] = 0x0f
+    } else {
+      (template[tail_size - from_end], leeway[tail_size - from_end]) = (byte, 0)
+    }
+  }
+
+  Shape { length: tail.size, template, leeway, digits_from, digit_mask, earliest }
+}
+
+// Reads the lines from `start` into the block, and returns where the next line starts. Returns none
+// if any of them has another shape, or if there are too few.
+pub simd fn Shape.read_block(self, text: [u8], start: Size, edit block: Block) -> Size? {
+  if start < tail_size { return none }
+
+  var starts = [start; max_starts]
+  count = find_line_starts(text, start, edit starts)
+  if count == 0 { return none }
+
+  // Each line's first 8 bytes and last 16 digits are put side by side, for vectors to work on.
+  var openings = [u64(0); block_size], times = [u8(0); 16 * block_size]
+  var furthest = [u8(0); tail_size]
+  (template, digit_mask) = (@template, @digit_mask)
+  for line in 0..count {
+    tail = text[starts[line + 1] - tail_size..starts[line + 1]]
+    for k in 0..tail_size { furthest[k] = max(furthest[k], tail[k] ^ template[k]) }
+
+    var row = [u8(0); 16]
+    for k in 0..16 { row[k] = tail[tail_size - @digits_from + k] & digit_mask[k] }
+    for k in 0..16 { times[16 * line + k] = row[k] }
+    openings[line] = text.load_le64(starts[line])
+  }
+
+  var misfits = [u64(0); 8]
+  (length, earliest) = (@length, @earliest)
+  for first in 0..count by 8 {
+    sizes = eight_sizes(openings[first..][..8], starts[first..][..9], length, edit misfits)
+    for k in 0..8 { block.sizes[first + k] = sizes[k] }
+    for half in 0..2 {
+      arrivals = four_times(times[16 * first + 64 * half..][..64], earliest)
+      for k in 0..4 { block.arrivals[first + 4 * half + k] = arrivals[k] }
+    }
+  }
+
+  if misfits.any(misfit => misfit != 0) { return none }
+  if masks.bitmask_x32(k => furthest[k] > @leeway[k]) != 0 { return none }
+
+  block.count = count
+  starts[count]
+}
+
+// There's room for the lines in the last 64 bytes that are searched, and for a few extra writes.
+const max_starts = block_size + 72
+
+// Writes where each line after the first starts, and returns how many lines make a block, which is
+// a multiple of 8. It stays eight bytes clear of the end of the text.
+inline fn find_line_starts(text: [u8], start: Size, edit starts: [Size; max_starts]) -> Int {
+  var found: Size = 0, at = start
+  while found < block_size and at + 64 + 8 <= text.size {
+    var newlines = masks.bitmask_x64(k => text[at + k] == '\n')
+    total = found + newlines.count_ones()
+
+    // Writing a few too many is quicker than a branch for each line.
+    loop {
+      for k in 0..3 {
+        starts[1 + found + k] = at + 1 + newlines.trailing_zeros()
+        newlines &= newlines -% 1
+      }
+
+      if newlines == 0 { break }
+      found += 3
+    }
+
+    (found, at) = (total, at + 64)
+  }
+
+  min(found, block_size) / 8 * 8
+}
+
+// Converts the sizes that open eight lines, and sets a bit in `misfits` for any that isn't one to
+// eight digits.
+inline fn eight_sizes(
+  openings: [u64],
+  starts: [Size],
+  tail_length: Int,
+  edit misfits: [u64; 8],
+) -> [u32; 8] {
+  require openings.size == 8, starts.size == 9
+
+  // `spare` is how many of the eight bytes follow the size. Shifting them out puts zeros in front.
+  var spare = [u64(0); 8], words = [u64(0); 8], values = [u8(0); 64]
+  for k in 0..8 {
+    spare[k] = u64.wrap(8 + tail_length + starts[k] - starts[k + 1])
+  }
+
+  for k in 0..8 {
+    words[k] = (openings[k] ^ in_each_byte('0')) <<% Int((spare[k] & 7) << 3)
+  }
+
+  for k in 0..8 { misfits[k] |= (spare[k] >> 3) | bytes_over_nine(words[k]) }
+  for k in 0..64 { values[k] = u8.wrap(words[k / 8] >> (8 * (k % 8))) }
+  convert(values)
+}
+
+inline fn in_each_byte(byte: u8) -> u64 { u64(byte) * 0x0101_0101_0101_0101 }
+
+// This is 0 just if no byte is over 9.
+inline fn bytes_over_nine(word: u64) -> u64 {
+  (word | (word +% in_each_byte(0x80 - 10))) & in_each_byte(0x80)
+}
+
+inline fn four_times(values: [u8], earliest: Earliest) -> [u64; 4] {
+  require values.size == 64
+
+  halves = convert(values)
+  var times = [u64(0); 4]
+  for k in 0..4 {
+    times[k] = earliest + u64(halves[2 * k]) * 100_000_000 + u64(halves[2 * k + 1])
+  }
+
+  times
+}
+
+// Turns each eight digits' values into a number. It only wraps on bytes that aren't digits, whose
+// block is declined.
+inline fn convert(values: [u8]) -> [u32; 8] {
+  require values.size == 64
+
+  var pairs = [i16(0); 32], fours = [i32(0); 16], packed = [i16(0); 16], eights = [u32(0); 8]
+  for k in 0..32 { pairs[k] = i16(values[2 * k]) * 10 + i16(values[2 * k + 1]) }
+  for k in 0..16 { fours[k] = i32(pairs[2 * k]) * 100 + i32(pairs[2 * k + 1]) }
+  for k in 0..16 { packed[k] = i16.wrap(fours[k]) }
+  for k in 0..8 {
+    eights[k] = u32.wrap(i32(packed[2 * k]) * 10_000 + i32(packed[2 * k + 1]))
+  }
+
+  eights
+}
