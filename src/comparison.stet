@@ -1,10 +1,11 @@
 // Runs both methods on one trace, and finds where they differ.
+import masks
 import ./arrival_time
 import ./conformance { are_exact }
 import ./envelope { Run }
 import ./token_bucket
 import ./trace { Trace }
-import ./traffic { Contract }
+import ./traffic { Contract, Packet }
 
 // Each method's verdict on each packet, which is true if the packet conforms.
 pub data Verdicts { bucket: List<Bool>, schedule: List<Bool> } where bucket.size == schedule.size
@@ -28,13 +29,57 @@ pub fn compare(contract: Contract, trace: Trace) -> Verdicts {
   Verdicts { bucket, schedule }
 }
 
-// Returns the indexes of the packets on which the methods disagree. `compare` is proved to give
-// none, so one that turns up points to a fault in the compiler or the machine.
-pub fn Verdicts.disagreements(self) -> List<Int> {
-  var indexes = List<Int>()
-  for index, verdict in @bucket {
-    if verdict != @schedule[index] { indexes.push(index) }
+// `compare` is proved to give none of these, so one that turns up points to a fault in the compiler
+// or the machine.
+pub data Disagreement { index: Int, packet: Packet, bucket_passes: Bool }
+
+// What the verdicts on a trace come to.
+pub data Tally {
+  packets: Int = 0,
+  bucket_passed: Int = 0,
+  schedule_passed: Int = 0,
+  disagreements: List<Disagreement> = [],
+}
+
+pub fn Tally.of(batch: Trace, verdicts: Verdicts) -> Tally {
+  require verdicts.bucket.size == batch.packets.size
+
+  passed = count_passes(verdicts.bucket)
+  var tally = Tally { packets: batch.packets.size, bucket_passed: passed, schedule_passed: passed }
+  if are_equal(verdicts.bucket, verdicts.schedule) { return tally }
+
+  tally.schedule_passed = count_passes(verdicts.schedule)
+  for at, bucket_passes in verdicts.bucket {
+    if bucket_passes != verdicts.schedule[at] {
+      index = batch.start.index + at
+      tally.disagreements.push(Disagreement { index, packet: batch.packets[at], bucket_passes })
+    }
   }
 
-  indexes
+  tally
+}
+
+pub fn Tally.add(edit self, later: Tally) {
+  @packets += later.packets
+  @bucket_passed += later.bucket_passed
+  @schedule_passed += later.schedule_passed
+  @disagreements.extend(later.disagreements)
+}
+
+simd fn count_passes(verdicts: [Bool]) -> Int {
+  var count = 0, at: Size = 0
+  while at + 64 <= verdicts.size {
+    count += masks.bitmask_x64(k => verdicts[at + k]).count_ones()
+    at += 64
+  }
+
+  count + verdicts[at..].count(conforms => conforms)
+}
+
+simd fn are_equal(some_verdicts: [Bool], others: [Bool]) -> Bool {
+  require some_verdicts.size == others.size
+
+  var differ = false
+  for at, verdict in some_verdicts { differ |= verdict != others[at] }
+  not differ
 }

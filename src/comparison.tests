@@ -1,4 +1,4 @@
-import ./traffic { Packet }
+import ./trace { Place }
 
 fn trace_of(packets: [Packet]) -> Trace {
   var made = Trace()
@@ -39,12 +39,28 @@ test "a million gaps that each earn a fraction of a byte add up exactly" {
   packets = List.filled_by(1_000_001, i => Packet { size: 1, arrival: u64(i * 1000) })
   verdicts = compare(Contract { rate: 7000, burst: 2 }, trace_of(packets))
   expect verdicts.bucket.count(passed => passed) == 2 + 7000
-  expect verdicts.disagreements().is_empty()
+  expect verdicts.schedule == verdicts.bucket
 }
 
 test "every disagreement is found" {
   verdicts = Verdicts { bucket: [true, true, false, false], schedule: [false, true, false, true] }
-  expect verdicts.disagreements() == [0, 3]
+  var batch = trace_of(List.filled_by(4, i => Packet { size: u64(i), arrival: 0 }))
+  expect batch.move_to(Place { index: 100 })
+  expect Tally.of(batch, verdicts).disagreements.map(found => found.index) == [100, 103]
+}
+
+test "a tally counts each method's passes" (pairs: List<(Bool, Bool)>, copies: u8) {
+  all = List.filled(copies % 20, pairs).flatten()
+  verdicts = Verdicts { bucket: all.map(pair => pair.0), schedule: all.map(pair => pair.1) }
+  var tally = Tally {}
+  for _ in 0..2 {
+    tally.add(Tally.of(trace_of(all.map(_ => Packet { size: 1, arrival: 0 })), verdicts))
+  }
+
+  expect tally.packets == 2 * all.size
+  expect tally.bucket_passed == 2 * all.count(pair => pair.0)
+  expect tally.schedule_passed == 2 * all.count(pair => pair.1)
+  expect tally.disagreements.size == 2 * all.count(pair => pair.0 != pair.1)
 }
 
 // The plain model keeps every packet that passed, and divides where the real code multiplies. It

@@ -2,14 +2,13 @@
 // a trace that can't be used or output that can't be written.
 import cli
 import io
-import ./comparison
 import ./pieces
 import ./report
-import ./stopwatch
+import ./rig { Rig }
 import ./synthetic { Load }
 import ./trace { Trace }
 import ./trace_file { BadLine }
-import ./traffic { Contract, Rate }
+import ./traffic { Contract, Packet, Rate }
 
 // Compares a token bucket with a theoretical-arrival-time test.
 type Command =
@@ -36,32 +35,33 @@ Command is cli.Cli
 Bench is cli.Cli
 Replay is cli.Cli { file as "FILE" }
 
-fn read_trace(file: cli.FileOrDash?) -> Trace {
-  var recorded = Trace(), lines = 0
-  pieces.each_from_stream(io.reader_or_stdin(file?.path()), text => {
-    lines = trace_file.add_lines(edit recorded, text, lines)
-  })
-
-  recorded
-}
+// How many packets are gathered before they're policed. They fit in a core's cache.
+const batch_size = 1 << 14
 
 // Returns whether the methods agreed on every packet.
 fn replay(options: Replay) -> Bool {
-  recorded = read_trace(options.file)
-  contract = Contract { rate: options.rate, burst: options.burst }
-  verdicts = comparison.compare(contract, recorded)
-  io.with_stdout(add => {
-    if options.list_marked {
-      for index, packet in recorded.packets {
-        if not verdicts.bucket[index] { add(report.marked(index, packet)) }
+  var rig = Rig(Contract { rate: options.rate, burst: options.burst }), batch = Trace(), lines = 0
+  var marked = List<(Int, Packet)>()
+  pieces.each_from_stream(io.reader_or_stdin(options.file?.path()), (text, is_last) => {
+    lines = trace_file.add_lines(edit batch, text, lines)
+    if batch.packets.size < batch_size and not is_last { return }
+
+    for at, conforms in rig.police(batch).bucket {
+      if options.list_marked and not conforms {
+        marked.push((batch.start.index + at, batch.packets[at]))
       }
     }
 
-    add(report.summary(recorded, verdicts))
-    if not recorded.packets.is_empty() { add(report.times(stopwatch.measure(contract, recorded))) }
+    batch.restart(batch.end())
   })
 
-  verdicts.disagreements().is_empty()
+  io.with_stdout(add => {
+    for (index, packet) in marked { add(report.marked(index, packet)) }
+    add(report.summary(rig.tally))
+    if rig.speeds() is some(speeds) { add(report.times(speeds)) }
+  })
+
+  rig.tally.disagreements.is_empty()
 }
 
 // Returns whether the methods agreed on every packet.
@@ -69,13 +69,14 @@ fn bench(options: Bench) -> Bool {
   contract = Contract { rate: options.rate, burst: options.burst }
   var rows = List<report.Row>(), disagreements = ""
   for load in Load.all {
-    generated = synthetic.generate(contract, load, options.packets, options.seed)
-    verdicts = comparison.compare(contract, generated)
-    for line in report.disagreements(generated, verdicts).lines() {
+    var rig = Rig(contract)
+    _ = rig.police(synthetic.generate(contract, load, options.packets, options.seed))
+    for line in report.disagreements(rig.tally).lines() {
       disagreements.add("{load.name}: {line}\n")
     }
 
-    rows.push(report.Row { load, verdicts, speeds: stopwatch.measure(contract, generated) })
+    speeds = rig.speeds() else panic("a trace has at least one packet")
+    rows.push(report.Row { load, tally: rig.tally, speeds })
   }
 
   io.with_stdout(add => {

@@ -132,3 +132,33 @@ test "bench refuses traces that can't be made" with scenarios {
     expect run_command("bench --packets 0").exit_code == 2
   })
 }
+
+// Each packet is 100 bytes, and 30 bytes are earned between two of them.
+fn long_trace(packets: Int) -> Text {
+  var text = ""
+  for index in 0..packets { text.add("100 {1_799_300_000_000_000_000 + 30 * index}\n") }
+  text
+}
+
+test "a long trace carries its credit and its numbering from batch to batch" with scenarios {
+  with_tool(() => {
+    command = "replay --rate 1000000000 --burst 200 --list-marked"
+    trace = long_trace(140_000)
+    output = run_command(command, input: trace).stdout
+    expect output.count("marked packet") == 97_999
+    expect output.ends_with("""
+      marked packet 139999 (100 B at 1799300000004199970 ns)
+      packets:           140000
+      token bucket:      42001 passed, 97999 marked
+      arrival-time test: 42001 passed, 97999 marked
+      disagreements:     0
+      token bucket:      0.00 ns per packet
+      arrival-time test: 0.00 ns per packet
+      faster:            too quick to measure
+
+      """)
+    expect run_command(command, input: trace + "\n1 5") == refusal(
+      "line 140002: time goes backward at packet index 140000: 5 ns is before 1799300000004199970 ns"
+    )
+  })
+}

@@ -1,27 +1,26 @@
 // Words the results. Each function returns whole lines.
 import unicode
-import ./comparison { Verdicts }
+import ./comparison { Tally }
 import ./stopwatch { Speeds }
 import ./synthetic { Load }
-import ./trace { Trace }
 import ./traffic { Contract, Packet }
 
 // How many packets each method passed and marked, and then any that they disagree on.
-pub fn summary(replayed: Trace, verdicts: Verdicts) -> Text {
-  "packets:           {replayed.packets.size}\n"
-    + "token bucket:      {counts(verdicts.bucket)}\n"
-    + "arrival-time test: {counts(verdicts.schedule)}\n"
-    + "disagreements:     {verdicts.disagreements().size}\n"
-    + disagreements(replayed, verdicts)
+pub fn summary(tally: Tally) -> Text {
+  "packets:           {tally.packets}\n"
+    + "token bucket:      {counts(tally.bucket_passed, tally.packets)}\n"
+    + "arrival-time test: {counts(tally.schedule_passed, tally.packets)}\n"
+    + "disagreements:     {tally.disagreements.size}\n"
+    + disagreements(tally)
 }
 
 // One line for each packet that the methods disagree on.
-pub fn disagreements(replayed: Trace, verdicts: Verdicts) -> Text {
+pub fn disagreements(tally: Tally) -> Text {
   var lines = ""
-  for index in verdicts.disagreements() {
-    lines.add("disagreement on {describe(index, replayed.packets[index])}: ")
-    lines.add("the token bucket {action(verdicts.bucket[index])} it, ")
-    lines.add("and the arrival-time test {action(verdicts.schedule[index])} it\n")
+  for found in tally.disagreements {
+    lines.add("disagreement on {describe(found.index, found.packet)}: ")
+    lines.add("the token bucket {action(found.bucket_passes)} it, ")
+    lines.add("and the arrival-time test {action(not found.bucket_passes)} it\n")
   }
 
   lines
@@ -39,7 +38,7 @@ pub fn bench_heading(contract: Contract, packets: Int) -> Text {
 }
 
 // The results for one generated trace.
-pub data Row { load: Load, verdicts: Verdicts, speeds: Speeds }
+pub data Row { load: Load, tally: Tally, speeds: Speeds }
 
 pub fn load_table(rows: [Row]) -> Text {
   var cells: List<List<Text>> = [
@@ -50,8 +49,8 @@ pub fn load_table(rows: [Row]) -> Text {
     cells.push([
       row.load.name,
       "{row.load.percent}%",
-      "{row.verdicts.bucket.count(conforms => not conforms)}",
-      "{row.verdicts.disagreements().size}",
+      "{row.tally.packets - row.tally.bucket_passed}",
+      "{row.tally.disagreements.size}",
       "{row.speeds.bucket_ns.to_fixed(2)} ns",
       "{row.speeds.schedule_ns.to_fixed(2)} ns",
       winner(row.speeds),
@@ -80,7 +79,4 @@ fn action(conforms: Bool) -> Str {
   if conforms { "passes" } else { "marks" }
 }
 
-fn counts(verdicts: [Bool]) -> Text {
-  passed = verdicts.count(conforms => conforms)
-  "{passed} passed, {verdicts.size - passed} marked"
-}
+fn counts(passed: Int, packets: Int) -> Text { "{passed} passed, {packets - passed} marked" }

@@ -1,3 +1,6 @@
+import ./comparison { Verdicts }
+import ./trace { Trace }
+
 // The real methods never disagree, so these verdicts are made up.
 test "each disagreement is reported with its packet" {
   var replayed = Trace()
@@ -6,7 +9,7 @@ test "each disagreement is reported with its packet" {
   }
 
   verdicts = Verdicts { bucket: [true, true, false], schedule: [false, true, true] }
-  expect summary(replayed, verdicts) == """
+  expect summary(Tally.of(replayed, verdicts)) == """
     packets:           3
     token bucket:      2 passed, 1 marked
     arrival-time test: 2 passed, 1 marked

@@ -1,22 +1,77 @@
-// Times the two methods on one trace, in alternating rounds.
+// Times the two methods. A long trace is timed as it's policed, a lap at a time. A short one would
+// be over too soon for that, so it's policed again and again.
 import extra/timing
 import ./arrival_time
 import ./token_bucket
 import ./trace { Trace }
-import ./traffic { Contract }
+import ./traffic { Contract, Packet }
 
 // Each time is the median of the rounds, in nanoseconds per packet. `schedule_is` says how the
 // arrival-time test compares with the bucket.
 pub data Speeds { bucket_ns: F64, schedule_ns: F64, schedule_is: timing.Comparison }
 
+// The most packets in a lap. Reading the clock adds under 1% to so many.
+const lap_size = 2048
+
+// Laps are dealt out to the rounds in turn, so that each round covers every part of the trace, and
+// the median leaves out those that were interrupted.
+const max_rounds = 100
+
+// A longer trace has over 64 laps, and no longer fits in a core's cache.
+pub const max_short_trace = 64 * lap_size
+
+// The time that one method has taken on a trace.
+pub type Stopwatch { laps: Size = 0, rounds: List<Round> = [] }
+
+data Round { packets: Int = 0, ns: Int = 0 }
+
+pub fn Stopwatch.new() -> Stopwatch { Stopwatch {} }
+
+// Times `police` on each lap of a batch. It's given the lap's packets, and writes their verdicts.
+pub inline fn Stopwatch.time(
+  edit self,
+  batch: Trace,
+  edit verdicts: [Bool],
+  police: fn([Packet], edit [Bool]),
+) {
+  require verdicts.size == batch.packets.size
+
+  size = batch.packets.size
+  laps = size.ceil_div(lap_size)
+  for lap in 0..laps {
+    from = size.mul_div(lap, laps, :floor) else panic("it's less than the size")
+    to = size.mul_div(lap + 1, laps, :floor) else panic("it's at most the size")
+    started = FineClock.nanos()
+    police(batch.packets[from..to], edit verdicts[from..to])
+    @add_lap(to - from, FineClock.nanos() - started)
+  }
+}
+
+fn Stopwatch.add_lap(edit self, packets: Int, ns: Int) {
+  if @laps < max_rounds { @rounds.push(Round {}) }
+  edit round = @rounds[@laps % max_rounds]
+  round.packets += packets
+  round.ns += ns
+  @laps += 1
+}
+
+// Both watches have timed the same batches.
+pub fn compare(bucket: Stopwatch, schedule: Stopwatch) -> Speeds {
+  per_packet(bucket.case("bucket"), schedule.case("schedule"), 1)
+}
+
+fn Stopwatch.case(self, name: Str) -> timing.Case {
+  timing.Case { name, samples_ns: @rounds.map(round => F64(round.ns) / F64(round.packets)) }
+}
+
 // A decision takes about as long as the benchmark's own loop, so each timed call polices the whole
-// trace. Those are the same calls that give the verdicts.
-pub fn measure(contract: Contract, timed: Trace) -> Speeds {
+// trace.
+pub fn time_repeatedly(contract: Contract, timed: Trace) -> Speeds {
   require not timed.packets.is_empty()
 
   // The contract is an input too, so that the compiler can't fold a known rate into the code.
   inputs = timing.inputs([Job { contract, timed }])
-  report = timing.run(timing.Options { time_per_case: 250ms, rounds: 25 }, (edit bench) => {
+  report = timing.run(timing.Options { time_per_case: 10ms, rounds: 25 }, (edit bench) => {
     bench.time("bucket", inputs, job => token_bucket.police(job.contract, job.timed))
     bench.time("schedule", inputs, job => arrival_time.police(job.contract, job.timed))
   })
@@ -39,5 +94,16 @@ test "a whole trace's time is shared among its packets" {
   bucket = timing.Case { name: "bucket", samples_ns: List.filled(25, 4000.0) }
   schedule = timing.Case { name: "schedule", samples_ns: List.filled(25, 2000.0) }
   expect per_packet(bucket, schedule, 1000)
+    == Speeds { bucket_ns: 4.0, schedule_ns: 2.0, schedule_is: :faster(2.0) }
+}
+
+test "an interrupted lap doesn't change the time, and a slow stretch of the trace does" {
+  var bucket = Stopwatch(), schedule = Stopwatch()
+  for lap in 0..4 * max_rounds {
+    bucket.add_lap(1000, if lap < max_rounds { 10_000 } else { 2000 })
+    schedule.add_lap(1000, if lap == 7 { 5_000_000 } else { 2000 })
+  }
+
+  expect compare(bucket, schedule)
     == Speeds { bucket_ns: 4.0, schedule_ns: 2.0, schedule_is: :faster(2.0) }
 }

@@ -1,8 +1,13 @@
-// A list of packets whose arrival times never go backward. Only a Trace can be policed.
+// Packets whose arrival times never go backward. A long trace is handled a batch at a time, and
+// each batch knows where it starts.
 import ./traffic { Packet }
 
-pub type Trace { pub readonly packets: List<Packet> = [] }
+// A place in a trace: how many packets came before it, and when the last of those arrived.
+pub data Place { index: Size = 0, time: u64 = 0 }
+
+pub type Trace { pub readonly start: Place = Place {}, pub readonly packets: List<Packet> = [] }
   claim is_in_order(@packets)
+  claim if @packets.size > 0 { @start.time <= @packets[0].arrival }
 
 pub spec fn is_in_order(packets: [Packet]) -> Bool {
   every i in 1..packets.size { packets[i - 1].arrival <= packets[i].arrival }
@@ -19,18 +24,41 @@ WentBackward is Shown {
 
 pub fn Trace.new() -> Trace { Trace {} }
 
+pub fn Trace.end(self) -> Place {
+  Place { index: @start.index + @packets.size, time: @latest() }
+}
+
+fn Trace.latest(self) -> u64 { @packets.last()?.arrival else @start.time }
+
+// Drops the packets, and keeps their memory for a batch that starts at `start`.
+pub fn Trace.restart(edit self, start: Place) {
+  @packets.clear()
+  @start = start
+}
+
+// Says where a batch starts, if that wasn't known when it was filled. Returns false and changes
+// nothing if its first packet would go backward.
+pub fn Trace.move_to(edit self, start: Place) -> Bool {
+  if @packets.first() is some(first) and first.arrival < start.time { return false }
+
+  @start = start
+  true
+}
+
 pub fn Trace.add(edit self, packet: Packet) {
   spec before = old @packets
-  spec is_backward = before.last() is some(last) and packet.arrival < last.arrival
+  spec is_backward = packet.arrival < (before.last()?.arrival else (old @start).time)
 
+  claim @start == old @start
   claim if is_backward {
-    fails WentBackward { index, .. } and index == before.size and @packets == before
+    fails WentBackward { index, .. } and index == @start.index + before.size and @packets == before
   } else {
     succeeds and @packets == before + [packet]
   }
 
-  if @packets.last() is some(previous) and packet.arrival < previous.arrival {
-    fail WentBackward { index: @packets.size, arrival: packet.arrival, previous: previous.arrival }
+  previous = @latest()
+  if packet.arrival < previous {
+    fail WentBackward { index: @end().index, arrival: packet.arrival, previous }
   }
 
   @packets.push(packet)
@@ -40,12 +68,8 @@ pub fn Trace.add(edit self, packet: Packet) {
 pub simd fn Trace.add_all(edit self, sizes: [u32], arrivals: [u64]) -> Bool {
   require sizes.size == arrivals.size
 
-  var is_backward = false
+  var is_backward = arrivals.first() is some(first) and first < @latest()
   for i in 1..arrivals.size { is_backward |= arrivals[i] < arrivals[i - 1] }
-  if @packets.last() is some(last) and arrivals.first() is some(first) {
-    is_backward |= first < last.arrival
-  }
-
   if is_backward { return false }
 
   for i, arrival in arrivals { @packets.push(Packet { size: sizes[i], arrival }) }
