@@ -2,13 +2,13 @@
 // a trace that can't be used or output that can't be written.
 import cli
 import io
-import ./pieces
+import ./relay
+import ./replay { Replayed }
 import ./report
-import ./rig { Rig }
+import ./rig { Buckets, Records, Schedules }
 import ./synthetic { Load }
-import ./trace { Trace }
 import ./trace_file { BadLine }
-import ./traffic { Contract, Packet, Rate }
+import ./traffic { Contract, Rate }
 
 // Compares a token bucket with a theoretical-arrival-time test.
 type Command =
@@ -35,33 +35,18 @@ Command is cli.Cli
 Bench is cli.Cli
 Replay is cli.Cli { file as "FILE" }
 
-// How many packets are gathered before they're policed. They fit in a core's cache.
-const batch_size = 1 << 14
-
 // Returns whether the methods agreed on every packet.
-fn replay(options: Replay) -> Bool {
-  var rig = Rig(Contract { rate: options.rate, burst: options.burst }), batch = Trace(), lines = 0
-  var marked = List<(Int, Packet)>()
-  pieces.each_from_stream(io.reader_or_stdin(options.file?.path()), (text, is_last) => {
-    lines = trace_file.add_lines(edit batch, text, lines)
-    if batch.packets.size < batch_size and not is_last { return }
-
-    for at, conforms in rig.police(batch).bucket {
-      if options.list_marked and not conforms {
-        marked.push((batch.start.index + at, batch.packets[at]))
-      }
-    }
-
-    batch.restart(batch.end())
-  })
-
+fn run_replay(options: Replay) -> Bool {
+  contract = Contract { rate: options.rate, burst: options.burst }
+  Replayed { outcome, marked } =
+    replay.run(options.file?.path(), replay.Request { contract, list_marked: options.list_marked })
   io.with_stdout(add => {
     for (index, packet) in marked { add(report.marked(index, packet)) }
-    add(report.summary(rig.tally))
-    if rig.speeds() is some(speeds) { add(report.times(speeds)) }
+    add(report.summary(outcome.tally))
+    if outcome.speeds is some(speeds) { add(report.times(speeds)) }
   })
 
-  rig.tally.disagreements.is_empty()
+  outcome.tally.disagreements.is_empty()
 }
 
 // Returns whether the methods agreed on every packet.
@@ -69,14 +54,19 @@ fn bench(options: Bench) -> Bool {
   contract = Contract { rate: options.rate, burst: options.burst }
   var rows = List<report.Row>(), disagreements = ""
   for load in Load.all {
-    var rig = Rig(contract)
-    _ = rig.police(synthetic.generate(contract, load, options.packets, options.seed))
-    for line in report.disagreements(rig.tally).lines() {
+    outcome = with Buckets = rig.buckets(1, contract),
+        Schedules = rig.schedules(1, contract),
+        Records = rig.records(1, may_be_short: true) {
+      _ = rig.police(0, 0, synthetic.generate(contract, load, options.packets, options.seed))
+      rig.finish(0, contract)
+    }
+
+    for line in report.disagreements(outcome.tally).lines() {
       disagreements.add("{load.name}: {line}\n")
     }
 
-    speeds = rig.speeds() else panic("a trace has at least one packet")
-    rows.push(report.Row { load, tally: rig.tally, speeds })
+    speeds = outcome.speeds else panic("a trace has at least one packet")
+    rows.push(report.Row { load, tally: outcome.tally, speeds })
   }
 
   io.with_stdout(add => {
@@ -91,12 +81,13 @@ fn bench(options: Bench) -> Bool {
 fn main() -> u8 {
   command = cli.read<Command>("policer") catch e { return cli.report(e) }
   agreed = match command {
-    :replay(options) => replay(options)
+    :replay(options) => run_replay(options)
     :bench(options) => bench(options)
   } catch e {
     return match e {
       BadLine(bad) => io.report(2, "policer: line {bad.number}: {bad.problem}")
       synthetic.Impossible(reason) => io.report(2, "policer: {reason.message}")
+      relay.Abandoned(_) => panic("a core gives up only after another has failed")
       io.Error(error) => io.report(2, "policer: {error}")
     }
   }

@@ -1,0 +1,119 @@
+// Reads a recorded trace and polices it: a large file on several cores, and any other input on one.
+import cores
+import io
+import ./comparison { Verdicts }
+import ./pieces
+import ./relay { Relay }
+import ./rig { Buckets, Outcome, Records, Schedules }
+import ./trace { Place, Trace }
+import ./trace_file
+import ./traffic { Contract, Packet }
+
+// `marked` is empty unless it was asked for. It can't be printed any sooner, since a bad line
+// refuses the whole trace.
+pub data Replayed { outcome: Outcome, marked: List<(Int, Packet)> }
+
+pub data Request { contract: Contract, list_marked: Bool }
+
+// Sizes in bytes. A piece and its packets fit in a core's cache, and a smaller file may hold a
+// trace that's short enough to be timed by repeating it.
+pub data Sharing { piece_size: Size where it > 0 = 256 << 10, min_file_size: Size = 4 << 20 }
+
+// How many packets of a stream are gathered before they're policed.
+const batch_size = 1 << 13
+
+// Reads standard input if there's no path.
+pub fn run(path: Path?, request: Request, sharing: Sharing = Sharing {}) -> Replayed {
+  file = if path is some(named) {
+    io.open(named)
+  } else {
+    io.open_stdin() else return from_stream(io.stdin(), request)
+  }
+
+  stat = file.stat()
+  if stat.kind is not :file or stat.size < sharing.min_file_size {
+    return from_stream(file.into_reader(), request)
+  }
+
+  from_file(file, stat.size, sharing.piece_size, request)
+}
+
+fn from_stream(take input: io.Reader, request: Request) -> Replayed {
+  with Buckets = rig.buckets(1, request.contract),
+      Schedules = rig.schedules(1, request.contract),
+      Records = rig.records(1, may_be_short: true) {
+    var batch = Trace(), number = 0, lines = 0, marked = List<(Int, Packet)>()
+    pieces.each_from_stream(input, (text, is_last) => {
+      lines = trace_file.add_lines(edit batch, text, lines)
+      if batch.packets.size < batch_size and not is_last { return }
+
+      verdicts = rig.police(0, number, batch)
+      if request.list_marked { marked.append(marks(batch, verdicts)) }
+      batch.restart(batch.end())
+      number += 1
+    })
+
+    Replayed { outcome: rig.finish(0, request.contract), marked }
+  }
+}
+
+// How much of a file has been found to be valid.
+data Progress { lines: Int = 0, place: Place = Place {} }
+
+locked port Reading = Relay<Progress>
+locked port Listing = Relay<List<(Int, Packet)>>
+
+fn from_file(file: io.File, size: Size, piece_size: Size, request: Request) -> Replayed {
+  require piece_size > 0
+
+  count = size.ceil_div(piece_size)
+  workers = relay.cores_for(count)
+  with Buckets = rig.buckets(1, request.contract),
+      Schedules = rig.schedules(1, request.contract),
+      Records = rig.records(1, may_be_short: false),
+      Reading = relay.new(1, () => Progress {}),
+      Listing = relay.new(1, () => List<(Int, Packet)>()) {
+    cores.each(workers, core => {
+      var buffer = List<u8>(), batch = Trace()
+      for number in core..count by workers {
+        from = number * piece_size
+        (start, end) =
+          pieces.read_from_file(file, size, from, min(from + piece_size, size), edit buffer)
+        read_batch(number, buffer[start..end], edit batch)
+        verdicts = rig.police(0, number, batch)
+        if request.list_marked {
+          found = marks(batch, verdicts)
+          relay.in_turn(Listing, 0, number, (edit marked) => marked.extend(found))
+        }
+      }
+    })
+
+    Replayed { outcome: rig.finish(0, request.contract), marked: relay.finish(Listing, 0) }
+  }
+}
+
+// A piece is read before it's known what came before it. If anything is wrong, it's read again in
+// its turn, so that the first bad line is the one that's refused, with the right numbers.
+fn read_batch(number: Int, text: [u8], edit batch: Trace) {
+  batch.restart(Place {})
+  lines: Int? = trace_file.add_lines(edit batch, text, 0) catch _ { none }
+  relay.in_turn(Reading, 0, number, (edit progress) => {
+    if lines is some(count) and batch.move_to(progress.place) {
+      progress.lines += count
+    } else {
+      batch.restart(progress.place)
+      progress.lines = trace_file.add_lines(edit batch, text, progress.lines)
+    }
+
+    progress.place = batch.end()
+  })
+}
+
+fn marks(batch: Trace, verdicts: Verdicts) -> List<(Int, Packet)> {
+  var marked = List<(Int, Packet)>()
+  for at, conforms in verdicts.bucket {
+    if not conforms { marked.push((batch.start.index + at, batch.packets[at])) }
+  }
+
+  marked
+}

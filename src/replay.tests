@@ -1,0 +1,90 @@
+import sim
+import system { FakeDisk }
+import ./comparison { Tally }
+import ./trace_file { BadLine }
+
+with Fs, Disk, FileInfo, FileControl = FakeDisk.new()
+
+const contract = Contract { rate: 400_000_000, burst: 2000 }
+
+type Answer = policed(Tally, List<(Int, Packet)>) | refused(BadLine)
+
+// The plain version reads a line at a time, and then polices the whole trace.
+fn plain_answer() -> Answer {
+  var whole = Trace(), lines = 0
+  io.open("trace").each_line(line => {
+    lines = trace_file.add_lines(edit whole, concat([line, "\n"]), lines)
+  }) catch BadLine(bad) {
+    return :refused(bad)
+  }
+
+  verdicts = comparison.compare(contract, whole)
+  var marked = List<(Int, Packet)>()
+  for index, packet in whole.packets {
+    if not verdicts.bucket[index] { marked.push((index, packet)) }
+  }
+
+  :policed(Tally.of(whole, verdicts), marked)
+}
+
+fn answer(sharing: Sharing) -> Answer {
+  replayed = run("trace", Request { contract, list_marked: true }, sharing) catch BadLine(bad) {
+    return :refused(bad)
+  }
+
+  :policed(replayed.outcome.tally, replayed.marked)
+}
+
+fn expect_the_plain_answer(text: [u8], piece_size: Size) {
+  Fs.files["trace"] = copy text
+  expect answer(Sharing { piece_size, min_file_size: 0 }) == plain_answer()
+  expect answer(Sharing {}) == plain_answer()
+}
+
+test "a file gives the same answer wherever it's cut" {
+  text = each(
+    "",
+    "\u{feff}1500 5\r\n\n# note\n1500 6\n64 9000",
+    "1500 5\n\u{feff}1500 6\n",
+    "1500 5\n# note\n1500 9\n\n\n1500 8\nx\n",
+    "1500 5\n1500 9\n1500\n1500 8\n",
+  )
+
+  for piece_size in 1..=text.size + 1 { expect_the_plain_answer(text, piece_size) }
+}
+
+test "a line may be far longer than a piece" {
+  text = "1500 5\n#{"x".repeat(1500)}\n1500{" ".repeat(900)}6" + each("", "\n", "\n1 4")
+  expect_the_plain_answer(text, each(50, 400))
+}
+
+test "generated files give the plain answer" (lines: u8, pieces: u8) {
+  var text = "", time = 1_799_300_000_000_000_000
+  for _ in 0..lines {
+    time += if Sim.below(400) == 0 { -1 } else { Sim.below(1500) }
+    text.add(match Sim.below(300) {
+      0 => "bad\n"
+      1..=3 => "# note\n"
+      else => "{sim.one_of([64, 576, 1500])} {time}\n"
+    })
+  }
+
+  expect_the_plain_answer(text, 1 + text.size / (1 + pieces % 8))
+}
+
+test "cores that race refuse the first bad line" {
+  Fs.files["trace"] = copy "1500 5\n1500 9\n1500 8\nbad\n1 2 3\n".bytes
+  expected = plain_answer()
+  expect cores.count() > 1
+  simulate(only: [], () => {
+    expect answer(Sharing { piece_size: 7, min_file_size: 0 }) == expected
+  })
+}
+
+test "a file that shrinks while it's read is refused" {
+  Fs.files["trace"] = copy "1500 5\n".bytes
+  expect from_file(io.open("trace"), 20, 8, Request {
+    contract,
+    list_marked: false,
+  }) fails io.Error { reason: :busy, .. }
+}
