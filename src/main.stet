@@ -1,7 +1,9 @@
 // The command line. Exits with 1 if the methods disagree on a packet, and with 2 for a bad option,
 // a trace that can't be used or output that can't be written.
 import cli
+import cores
 import io
+import ./marks { Marks }
 import ./relay
 import ./replay { Replayed }
 import ./report
@@ -35,13 +37,24 @@ Command is cli.Cli
 Bench is cli.Cli
 Replay is cli.Cli { file as "FILE" }
 
+// Words the lines on several cores, and prints them in order.
+fn print_marked(marked: [Marks]) {
+  _ = cores.fold(
+    marked,
+    :in_order,
+    0,
+    report.marked,
+    (edit _, take lines) => io.with_stdout(add => add(lines)),
+  )
+}
+
 // Returns whether the methods agreed on every packet.
 fn run_replay(options: Replay) -> Bool {
   contract = Contract { rate: options.rate, burst: options.burst }
   Replayed { outcome, marked } =
     replay.run(options.file?.path(), replay.Request { contract, list_marked: options.list_marked })
+  print_marked(marked)
   io.with_stdout(add => {
-    for (index, packet) in marked { add(report.marked(index, packet)) }
     add(report.summary(outcome.tally))
     if outcome.speeds is some(speeds) { add(report.times(speeds)) }
   })

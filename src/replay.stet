@@ -1,17 +1,17 @@
 // Reads a recorded trace and polices it: a large file on several cores, and any other input on one.
 import cores
 import io
-import ./comparison { Verdicts }
+import ./marks { Marks }
 import ./pieces
 import ./relay { Relay }
 import ./rig { Buckets, Outcome, Records, Schedules }
 import ./trace { Place, Trace }
 import ./trace_file
-import ./traffic { Contract, Packet }
+import ./traffic { Contract }
 
 // `marked` is empty unless it was asked for. It can't be printed any sooner, since a bad line
 // refuses the whole trace.
-pub data Replayed { outcome: Outcome, marked: List<(Int, Packet)> }
+pub data Replayed { outcome: Outcome, marked: List<Marks> }
 
 pub data Request { contract: Contract, list_marked: Bool }
 
@@ -42,13 +42,13 @@ fn from_stream(take input: io.Reader, request: Request) -> Replayed {
   with Buckets = rig.buckets(1, request.contract),
       Schedules = rig.schedules(1, request.contract),
       Records = rig.records(1, may_be_short: true) {
-    var batch = Trace(), number = 0, lines = 0, marked = List<(Int, Packet)>()
+    var batch = Trace(), number = 0, lines = 0, marked = List<Marks>()
     pieces.each_from_stream(input, (text, is_last) => {
       lines = trace_file.add_lines(edit batch, text, lines)
       if batch.packets.size < batch_size and not is_last { return }
 
       verdicts = rig.police(0, number, batch)
-      if request.list_marked { marked.append(marks(batch, verdicts)) }
+      if request.list_marked { marked.push(Marks.of(batch, verdicts.bucket)) }
       batch.restart(batch.end())
       number += 1
     })
@@ -61,7 +61,7 @@ fn from_stream(take input: io.Reader, request: Request) -> Replayed {
 data Progress { lines: Int = 0, place: Place = Place {} }
 
 locked port Reading = Relay<Progress>
-locked port Listing = Relay<List<(Int, Packet)>>
+locked port Listing = Relay<List<Marks>>
 
 fn from_file(file: io.File, size: Size, piece_size: Size, request: Request) -> Replayed {
   require piece_size > 0
@@ -72,7 +72,7 @@ fn from_file(file: io.File, size: Size, piece_size: Size, request: Request) -> R
       Schedules = rig.schedules(1, request.contract),
       Records = rig.records(1, may_be_short: false),
       Reading = relay.new(1, () => Progress {}),
-      Listing = relay.new(1, () => List<(Int, Packet)>()) {
+      Listing = relay.new(1, () => List<Marks>()) {
     cores.each(workers, core => {
       var buffer = List<u8>(), batch = Trace()
       for number in core..count by workers {
@@ -82,8 +82,8 @@ fn from_file(file: io.File, size: Size, piece_size: Size, request: Request) -> R
         read_batch(number, buffer[start..end], edit batch)
         verdicts = rig.police(0, number, batch)
         if request.list_marked {
-          found = marks(batch, verdicts)
-          relay.in_turn(Listing, 0, number, (edit marked) => marked.extend(found))
+          found = Marks.of(batch, verdicts.bucket)
+          relay.in_turn(Listing, 0, number, (edit marked) => marked.push(found))
         }
       }
     })
@@ -107,13 +107,4 @@ fn read_batch(number: Int, text: [u8], edit batch: Trace) {
 
     progress.place = batch.end()
   })
-}
-
-fn marks(batch: Trace, verdicts: Verdicts) -> List<(Int, Packet)> {
-  var marked = List<(Int, Packet)>()
-  for at, conforms in verdicts.bucket {
-    if not conforms { marked.push((batch.start.index + at, batch.packets[at])) }
-  }
-
-  marked
 }

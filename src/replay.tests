@@ -2,6 +2,7 @@ import sim
 import system { FakeDisk }
 import ./comparison { Tally }
 import ./trace_file { BadLine }
+import ./traffic { Packet }
 
 with Fs, Disk, FileInfo, FileControl = FakeDisk.new()
 
@@ -32,7 +33,9 @@ fn answer(sharing: Sharing) -> Answer {
     return :refused(bad)
   }
 
-  :policed(replayed.outcome.tally, replayed.marked)
+  var marked = List<(Int, Packet)>()
+  for batch in replayed.marked { batch.each((index, packet) => marked.push((index, packet))) }
+  :policed(replayed.outcome.tally, marked)
 }
 
 fn expect_the_plain_answer(text: [u8], piece_size: Size) {

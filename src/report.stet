@@ -1,6 +1,8 @@
 // Words the results. Each function returns whole lines.
 import unicode
 import ./comparison { Tally }
+import ./decimal
+import ./marks { Marks }
 import ./stopwatch { Speeds }
 import ./synthetic { Load }
 import ./traffic { Contract, Packet }
@@ -69,7 +71,27 @@ fn winner(speeds: Speeds) -> Text {
   }
 }
 
-pub fn marked(index: Int, packet: Packet) -> Text { "marked {describe(index, packet)}\n" }
+// One line for each packet. There may be millions, so they're written in place.
+pub simd fn marked(marks: Marks) -> List<u8> {
+  var lines = List.filled(marks.count * max_marked_line, u8(0)), at: Size = 0
+  edit out = lines[..]
+  marks.each((index, packet) => {
+    at = decimal.put(edit out, put(edit out, at, "marked packet "), u64(index))
+    at = decimal.put(edit out, put(edit out, at, " ("), packet.size)
+    at = decimal.put(edit out, put(edit out, at, " B at "), packet.arrival)
+    at = put(edit out, at, " ns)\n")
+  })
+
+  lines.truncate(at)
+  lines
+}
+
+const max_marked_line = "marked packet  ( B at  ns)\n".size + 3 * decimal.room
+
+inline fn put(edit out: [u8], at: Size, words: [u8]) -> Size {
+  out[at..at + words.size].copy_from(words)
+  at + words.size
+}
 
 fn describe(index: Int, packet: Packet) -> Text {
   "packet {index} ({packet.size} B at {packet.arrival} ns)"

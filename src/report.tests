@@ -32,3 +32,10 @@ test "the faster method is named, whichever it is" {
   expect winner(Speeds { bucket_ns: 2.0, schedule_ns: 2.0, schedule_is: :inconclusive(1.0) })
     == "too close to tell"
 }
+
+test "a marked packet's numbers are printed in full" (packet: Packet) {
+  var replayed = Trace()
+  replayed.add(packet)
+  expect marked(Marks.of(replayed, [false]))
+    == "marked packet 0 ({packet.size} B at {packet.arrival} ns)\n".bytes
+}
