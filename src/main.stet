@@ -3,11 +3,11 @@
 import cli
 import cores
 import io
+import ./bench
 import ./marks { Marks }
 import ./relay
 import ./replay { Replayed }
 import ./report
-import ./rig { Buckets, Records, Schedules }
 import ./synthetic { Load }
 import ./trace_file { BadLine }
 import ./traffic { Contract, Rate }
@@ -63,17 +63,11 @@ fn run_replay(options: Replay) -> Bool {
 }
 
 // Returns whether the methods agreed on every packet.
-fn bench(options: Bench) -> Bool {
+fn run_bench(options: Bench) -> Bool {
   contract = Contract { rate: options.rate, burst: options.burst }
   var rows = List<report.Row>(), disagreements = ""
-  for load in Load.all {
-    outcome = with Buckets = rig.buckets(1, contract),
-        Schedules = rig.schedules(1, contract),
-        Records = rig.records(1, may_be_short: true) {
-      _ = rig.police(0, 0, synthetic.generate(contract, load, options.packets, options.seed))
-      rig.finish(0, contract)
-    }
-
+  for lane, outcome in bench.run(contract, options.packets, options.seed) {
+    load = Load.all[lane]
     for line in report.disagreements(outcome.tally).lines() {
       disagreements.add("{load.name}: {line}\n")
     }
@@ -95,7 +89,7 @@ fn main() -> u8 {
   command = cli.read<Command>("policer") catch e { return cli.report(e) }
   agreed = match command {
     :replay(options) => run_replay(options)
-    :bench(options) => bench(options)
+    :bench(options) => run_bench(options)
   } catch e {
     return match e {
       BadLine(bad) => io.report(2, "policer: line {bad.number}: {bad.problem}")

@@ -33,9 +33,6 @@ pub fn cores_for(batches: Int) -> Int {
   min(cores.count(), batches.clamp(1, max_cores))
 }
 
-// Most waits are shorter than waking a sleeping core would take.
-const tries_before_sleeping = 2000
-
 // Calls `work` on a lane's state, once every earlier batch has had it. If `work` fails, no later
 // batch gets a turn.
 pub inline fn in_turn<S: Owned, R, E>(
@@ -55,10 +52,7 @@ pub inline fn in_turn<S: Owned, R, E>(
 pub fn finish<S: Owned>(relay: port Relay<S>, lane: Size) -> S { relay.take_state(lane) }
 
 fn wait_for_turn<S: Owned>(relay: port Relay<S>, lane: Size, batch: Int) fails Abandoned {
-  for _ in 0..tries_before_sleeping {
-    if relay.turn(lane) == batch { return }
-  }
-
+  if relay.turn(lane) == batch { return }
   if not relay.handed_over(lane).wait_until(() => relay.turn(lane) == batch) { fail Abandoned {} }
 }
 
