@@ -70,7 +70,9 @@ fn Schedule.admit_each(edit self, packets: [Packet], edit verdicts: [Bool]) {
 
 // Admits the packets that fit one window, and returns how many there were.
 fn Schedule.admit_window(edit self, packets: [Packet], edit verdicts: [Bool]) -> Size {
-  require verdicts.size == packets.size, packets.size > 0
+  require verdicts.size == packets.size
+
+  if packets.size < narrow.group_size { return 0 }
 
   start = packets[0].arrival
   origin = u128.mul_wide(start, @rate)

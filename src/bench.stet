@@ -23,9 +23,10 @@ pub fn run(
   traces = Load.all.size
   count = packets.ceil_div(batch_size)
   workers = relay.cores_for(count)
+  max_kept = if packets <= stopwatch.max_short_trace { packets } else { 0 }
   with Buckets = rig.buckets(traces, contract),
       Schedules = rig.schedules(traces, contract),
-      Records = rig.records(traces, may_be_short: packets <= stopwatch.max_short_trace),
+      Records = rig.records(traces, max_kept),
       Drawing = relay.new(1, () => source),
       Spacing = relay.new(1, () => Clocks(contract, source)) {
     cores.each(workers, core => {

@@ -5,6 +5,7 @@ import ./marks { Marks }
 import ./pieces
 import ./relay { Relay }
 import ./rig { Buckets, Outcome, Records, Schedules }
+import ./stopwatch
 import ./trace { Place, Trace }
 import ./trace_file
 import ./traffic { Contract }
@@ -41,7 +42,7 @@ pub fn run(path: Path?, request: Request, sharing: Sharing = Sharing {}) -> Repl
 fn from_stream(take input: io.Reader, request: Request) -> Replayed {
   with Buckets = rig.buckets(1, request.contract),
       Schedules = rig.schedules(1, request.contract),
-      Records = rig.records(1, may_be_short: true) {
+      Records = rig.records(1, stopwatch.max_short_trace) {
     var batch = Trace(), number = 0, lines = 0, marked = List<Marks>()
     pieces.each_from_stream(input, (text, is_last) => {
       lines = trace_file.add_lines(edit batch, text, lines)
@@ -63,6 +64,9 @@ data Progress { lines: Int = 0, place: Place = Place {} }
 locked port Reading = Relay<Progress>
 locked port Listing = Relay<List<Marks>>
 
+// A large file has few packets only if it's mostly comments, so little memory is spent on that.
+const max_kept_from_file = stopwatch.max_short_trace / 8
+
 fn from_file(file: io.File, size: Size, piece_size: Size, request: Request) -> Replayed {
   require piece_size > 0
 
@@ -70,7 +74,7 @@ fn from_file(file: io.File, size: Size, piece_size: Size, request: Request) -> R
   workers = relay.cores_for(count)
   with Buckets = rig.buckets(1, request.contract),
       Schedules = rig.schedules(1, request.contract),
-      Records = rig.records(1, may_be_short: false),
+      Records = rig.records(1, max_kept_from_file),
       Reading = relay.new(1, () => Progress {}),
       Listing = relay.new(1, () => List<Marks>()) {
     cores.each(workers, core => {

@@ -15,8 +15,8 @@ pub locked port Records = Relay<Record>
 
 pub type Timed<Method> { method: Method, watch: Stopwatch }
 
-// `short` has the whole trace, unless that's too long to be timed by repeating it.
-pub type Record { tally: Tally, short: Trace? }
+// `short` has the whole trace, until that has more than `max_kept` packets.
+pub type Record { tally: Tally, short: Trace?, max_kept: Size }
 
 pub fn buckets(traces: Size, contract: Contract) -> Relay<Timed<Bucket>> {
   relay.new(traces, () => Timed { method: Bucket(contract), watch: Stopwatch() })
@@ -26,11 +26,9 @@ pub fn schedules(traces: Size, contract: Contract) -> Relay<Timed<Schedule>> {
   relay.new(traces, () => Timed { method: Schedule(contract), watch: Stopwatch() })
 }
 
-pub fn records(traces: Size, may_be_short: Bool) -> Relay<Record> {
-  relay.new(traces, () => Record {
-    tally: Tally {},
-    short: if may_be_short { Trace() } else { none },
-  })
+// A trace of up to `max_kept` packets is kept, to be timed by repeating it.
+pub fn records(traces: Size, max_kept: Size) -> Relay<Record> {
+  relay.new(traces, () => Record { tally: Tally {}, short: Trace(), max_kept })
 }
 
 // Polices batch `number` of a trace, after those before it.
@@ -53,7 +51,7 @@ pub fn police(lane: Size, number: Int, batch: Trace) -> Verdicts {
 
 fn Record.add(edit self, batch: Trace, tally: Tally) {
   @tally.add(tally)
-  if @tally.packets > stopwatch.max_short_trace { @short = none }
+  if @tally.packets > @max_kept { @short = none }
   if edit @short is some(short) {
     for packet in batch.packets {
       short.add(packet) catch _ { panic("batches come in order") }
@@ -66,7 +64,7 @@ pub data Outcome { tally: Tally, speeds: Speeds? }
 
 // Call this after a trace's last batch.
 pub fn finish(lane: Size, contract: Contract) -> Outcome {
-  Record { tally, short } = relay.finish(Records, lane)
+  Record { tally, short, .. } = relay.finish(Records, lane)
   if tally.packets == 0 { return Outcome { tally, speeds: none } }
 
   speeds = match short {

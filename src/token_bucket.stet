@@ -90,7 +90,9 @@ fn Bucket.admit_each(edit self, packets: [Packet], edit verdicts: [Bool]) {
 
 // Admits the packets that fit one window, and returns how many there were.
 fn Bucket.admit_window(edit self, packets: [Packet], edit verdicts: [Bool]) -> Size {
-  require verdicts.size == packets.size, packets.size > 0
+  require verdicts.size == packets.size
+
+  if packets.size < narrow.group_size { return 0 }
 
   start = packets[0].arrival
   window = Window.open(@rate, @capacity, start) else return 0

@@ -16,3 +16,9 @@ awk '
   { marked = $3 }
   END { exit bad || NR != 7 || marked <= 50000 }
 ' out
+
+# These traces are long enough to be timed as they go by. The counts are the plain generator's.
+"$PROGRAM" bench --packets 10000000 > out
+cat out
+test "$(awk 'NR > 2 && $4 == 0 && $5 > 0 && $7 > 0 { printf "%s ", $3 }' out)" \
+  = '0 1 235275 3658966 7488127 '

@@ -14,9 +14,18 @@ grep -qx 'disagreements:     0' out
 # A time of zero would mean that the compiler had dropped the work.
 test "$(awk '/ns per packet$/ && $(NF - 3) > 0' out | wc -l)" -eq 2
 
+# The marked packets are listed in order, and a pipe, which is read on one core, gives the same.
+"$PROGRAM" replay --rate 125000001 --burst 3000 --list-marked trace | grep '^marked' > listed
+awk 'NR > 1 && $3 <= last || $0 != sprintf("marked packet %d (1000 B at 17993000%011.0f ns)", $3, $3 * 4001) {
+  bad = 1
+}
+{ last = $3 }
+END { exit bad || NR != 2499373 }' listed
+cat trace | "$PROGRAM" replay --rate 125000001 --burst 3000 --list-marked | grep '^marked' | cmp - listed
+
 echo '1000 1799300000000000000' >> trace
 code=0
 "$PROGRAM" replay --rate 125000001 --burst 3000 < trace > out 2> err || code=$?
 test "$code" = 2
 test ! -s out
-grep -q 'time goes backward at packet index 5000000:' err
+grep -q 'line 5000001: time goes backward at packet index 5000000:' err
