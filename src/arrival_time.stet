@@ -4,7 +4,7 @@
 // in ticks of 1 / rate nanoseconds, in each of which the rate sends exactly one nanobyte.
 import hint
 import u128 { U128 }
-import ./conformance { are_exact, credit, price }
+import ./conformance { Position, are_exact, price }
 import ./narrow { Amount, Window }
 import ./trace { Trace }
 import ./traffic { Contract, Packet, Rate, nanobytes, nanobytes_per_byte }
@@ -47,30 +47,94 @@ pub inline fn Schedule.admit(edit self, packet: Packet) -> Bool {
   true
 }
 
-// Admits each packet in turn, and writes whether it conforms.
-pub fn Schedule.admit_all(edit self, packets: [Packet], edit verdicts: [Bool]) {
+// Whether the tolerance that's unused is just the credit that the next packet may spend.
+pub spec fn Schedule.is_ready_for(self, at: Position) -> Bool {
+  at.has_terms(@rate, @tolerance.value())
+    and if at.next_time() is some(time) { @tolerance.value() - @lead_at(time) == at.next_credit() }
+}
+
+// Admits each packet in turn, and writes whether it conforms. `at` is only for proofs.
+pub fn Schedule.admit_all(
+  edit self,
+  packets: [Packet],
+  edit verdicts: [Bool],
+  at: ProofOnly<Position> = conformance.anywhere(),
+) {
   require verdicts.size == packets.size
+
+  spec follows = at.leads_to(packets) and (old self).is_ready_for(at)
+
+  claim if follows {
+    at.has_verdicts(verdicts, packets.size) and @is_ready_for(at.skip(packets.size))
+  }
+
+  claim if not verdicts[..packets.size].has(true) { identical(self, old self) }
+  claim never allocates
+  claim never frees
 
   var done: Size = 0
   while done < packets.size {
-    done += @admit_window(packets[done..], edit verdicts[done..])
+    invariant done <= packets.size
+    invariant if follows {
+      at.has_verdicts(verdicts, done) and @is_ready_for(at.skip(done))
+    }
+
+    invariant if not verdicts[..done].has(true) { identical(self, old self) }
+
+    done += @admit_window(packets[done..], edit verdicts[done..], proof_only(at.skip(done)))
     end = min(done + narrow.packets_between_windows, packets.size)
-    @admit_each(packets[done..end], edit verdicts[done..end])
+    @admit_each(packets[done..end], edit verdicts[done..end], proof_only(at.skip(done)))
     done = end
   }
 }
 
-fn Schedule.admit_each(edit self, packets: [Packet], edit verdicts: [Bool]) {
+fn Schedule.admit_each(
+  edit self,
+  packets: [Packet],
+  edit verdicts: [Bool],
+  at: ProofOnly<Position>,
+) {
   require verdicts.size == packets.size
 
+  spec follows = at.leads_to(packets) and (old self).is_ready_for(at)
+
+  claim if follows {
+    at.has_verdicts(verdicts, packets.size) and @is_ready_for(at.skip(packets.size))
+  }
+
+  claim if not verdicts[..packets.size].has(true) { identical(self, old self) }
+
   var schedule = self
-  for at, packet in packets { verdicts[at] = schedule.admit(packet) }
+  for i, packet in packets {
+    invariant if follows {
+      at.has_verdicts(verdicts, i) and schedule.is_ready_for(at.skip(i))
+    }
+
+    invariant if not verdicts[..i].has(true) { identical(schedule, self) }
+
+    verdicts[i] = schedule.admit(packet)
+  }
+
   self = schedule
 }
 
 // Admits the packets that fit one window, and returns how many there were.
-fn Schedule.admit_window(edit self, packets: [Packet], edit verdicts: [Bool]) -> Size {
+fn Schedule.admit_window(
+  edit self,
+  packets: [Packet],
+  edit verdicts: [Bool],
+  at: ProofOnly<Position>,
+) -> Size {
   require verdicts.size == packets.size
+
+  spec follows = at.leads_to(packets) and (old self).is_ready_for(at)
+
+  claim result <= packets.size
+  claim if follows {
+    at.has_verdicts(verdicts, result) and @is_ready_for(at.skip(result))
+  }
+
+  claim if not verdicts[..result].has(true) { identical(self, old self) }
 
   if packets.size < narrow.group_size { return 0 }
 
@@ -80,7 +144,7 @@ fn Schedule.admit_window(edit self, packets: [Packet], edit verdicts: [Bool]) ->
   due = narrow.amount(@due.checked_sub(origin) else u128.zero) else return 0
 
   var schedule = NarrowSchedule { due }
-  count = schedule.admit_all(window, packets, edit verdicts)
+  count = schedule.admit_all(window, packets, edit verdicts, at)
   if verdicts[..count].has(true) { @due = origin.wrapping_add(narrow.widen(schedule.due)) }
   count
 }
@@ -92,6 +156,12 @@ type Due = Int where 0 <= it < 2 * narrow.limit
 
 // Each `if` but the first only chooses a value, so the time doesn't depend on the verdicts.
 inline fn NarrowSchedule.admit(edit self, window: Window, now: Amount, packet: Packet) -> Bool {
+  spec lead = max(old @due - now, 0) + price(packet)
+
+  claim result == (lead <= window.capacity)
+  claim if result { @due == now + lead }
+  claim if not result { identical(self, old self) }
+
   cost = window.cost(packet) else {
     hint.cold_path()
     return false
@@ -105,20 +175,67 @@ inline fn NarrowSchedule.admit(edit self, window: Window, now: Amount, packet: P
   conforms
 }
 
+spec fn NarrowSchedule.is_ready_for(self, window: Window, at: Position) -> Bool {
+  at.has_terms(window.rate, window.capacity)
+    and if at.next_time() is some(time) {
+      window.start <= time
+        and window.capacity - max(@due - window.scale(time), 0) == at.next_credit()
+    }
+}
+
+// Whether the schedule is unchanged if none of the first `count` packets passed, and otherwise is
+// due no later than a Schedule can be.
+spec fn NarrowSchedule.came_from(
+  self,
+  first: NarrowSchedule,
+  window: Window,
+  verdicts: [Bool],
+  count: Int,
+) -> Bool {
+  0 <= count <= verdicts.size
+    and if verdicts[..count].has(true) {
+      window.start * window.rate + @due <= (1 << 127) + window.capacity
+    } else {
+      identical(self, first)
+    }
+}
+
 // Returns how many packets it decided.
 fn NarrowSchedule.admit_all(
   edit self,
   window: Window,
   packets: [Packet],
   edit verdicts: [Bool],
+  at: ProofOnly<Position>,
 ) -> Size {
   require verdicts.size == packets.size
+
+  spec follows = at.leads_to(packets) and (old self).is_ready_for(window, at)
+
   claim result <= packets.size
+  claim if follows {
+    at.has_verdicts(verdicts, result) and @is_ready_for(window, at.skip(result))
+  }
+
+  claim @came_from(old self, window, verdicts, result)
 
   hint.no_inline()
   var state = self, done: Size = 0
   while done + narrow.group_size <= packets.size {
+    invariant done <= packets.size
+    invariant if follows {
+      at.has_verdicts(verdicts, done) and state.is_ready_for(window, at.skip(done))
+    }
+
+    invariant state.came_from(self, window, verdicts, done)
+
     for k in 0..narrow.group_size {
+      invariant if follows {
+        at.has_verdicts(verdicts, done + k) and state.is_ready_for(window, at.skip(done + k))
+      }
+
+      invariant state.came_from(self, window, verdicts, done + k)
+
       packet = packets[done + k]
       now = window.earned_by(packet.arrival) else {
         self = state
@@ -135,11 +252,24 @@ fn NarrowSchedule.admit_all(
   done
 }
 
-// Returns a verdict for each packet, which is true if it conforms.
-pub fn police(contract: Contract, trace: Trace) -> List<Bool> {
-  tested claim are_exact(result, contract, trace.packets)
+// Returns a verdict for each packet, which is true if it conforms. The trace is policed in batches
+// of the sizes in `cuts`, and then one of the rest.
+pub fn police(contract: Contract, trace: Trace, cuts: [Size] = []) -> List<Bool> {
+  claim are_exact(result, contract, trace.packets)
+  claim never panics
 
-  var schedule = Schedule(contract), verdicts = List.filled(trace.packets.size, false)
-  schedule.admit_all(trace.packets, edit verdicts)
+  packets = trace.packets[..]
+  spec start = Position { contract, whole: packets, index: 0 }
+  var schedule = Schedule(contract), verdicts = List.filled(packets.size, false), done: Size = 0
+  for batch in 0..cuts.size + 1 {
+    invariant done <= packets.size and verdicts.size == packets.size
+    invariant if batch > cuts.size { done == packets.size }
+    invariant start.has_verdicts(verdicts, done) and schedule.is_ready_for(start.skip(done))
+
+    end = if batch < cuts.size { min(done + cuts[batch], packets.size) } else { packets.size }
+    schedule.admit_all(packets[done..end], edit verdicts[done..end], proof_only(start.skip(done)))
+    done = end
+  }
+
   verdicts
 }

@@ -10,7 +10,9 @@ import ./traffic { Contract, Packet }
 // Each method's verdict on each packet, which is true if the packet conforms.
 pub data Verdicts { bucket: List<Bool>, schedule: List<Bool> } where bucket.size == schedule.size
 
-pub fn compare(contract: Contract, trace: Trace) -> Verdicts {
+// This states what's proved of the two methods, for a trace that's cut into batches of any sizes.
+// The program gives the same batches to the same `admit_all` functions, in rig.stet.
+pub fn compare(contract: Contract, trace: Trace, cuts: [Size] = []) -> Verdicts {
   // The two methods pass exactly the same packets.
   claim result.bucket == result.schedule
   claim are_exact(result.bucket, contract, trace.packets)
@@ -18,8 +20,8 @@ pub fn compare(contract: Contract, trace: Trace) -> Verdicts {
   claim Run { contract, packets: trace.packets, verdicts: result.bucket }.loses_no_credit()
   claim never panics
 
-  bucket = token_bucket.police(contract, trace)
-  schedule = arrival_time.police(contract, trace)
+  bucket = token_bucket.police(contract, trace, cuts)
+  schedule = arrival_time.police(contract, trace, cuts)
   proof envelope.exact_verdicts_keep_the_contract(Run {
     contract,
     packets: trace.packets,

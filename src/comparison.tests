@@ -9,6 +9,8 @@ fn trace_of(packets: [Packet]) -> Trace {
 fn expect_verdicts(contract: Contract, packets: [(u64, u64)], expected: List<Bool>) {
   replayed = trace_of(packets.map(((size, arrival)) => Packet { size, arrival }))
   expect compare(contract, replayed) == Verdicts { bucket: expected, schedule: expected }
+  expect compare(contract, replayed, cuts: [1, 0, 6, 150])
+    == Verdicts { bucket: expected, schedule: expected }
 }
 
 test "an empty trace has no verdicts" { expect_verdicts(Contract { rate: 1, burst: 1 }, [], []) }

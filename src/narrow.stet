@@ -38,9 +38,12 @@ pub inline fn Window.open(rate: Rate, capacity: U128, start: u64) -> Window? {
   }
 }
 
+pub spec fn Window.scale(self, time: Int) -> Int { (time - @start) * @rate }
+
 // What the rate earns from the start of the window until `time`, or none if that's outside it.
 pub fn Window.earned_by(self, time: u64) -> Amount? {
   require time >= @start
+  claim if result is some(now) { now == @scale(time) }
 
   elapsed = time - @start
   if elapsed <= @length { Int(elapsed) * Int(@rate) } else { none }

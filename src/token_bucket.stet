@@ -1,7 +1,7 @@
 // A token bucket that's refilled lazily, when a packet arrives.
 import hint
 import u128 { U128 }
-import ./conformance { are_exact, credit, price }
+import ./conformance { Position, are_exact, price }
 import ./narrow { Amount, Window }
 import ./trace { Trace }
 import ./traffic { Contract, Packet, Rate, nanobytes, nanobytes_per_byte }
@@ -67,39 +67,108 @@ pub inline fn Bucket.admit(edit self, packet: Packet) -> Bool {
   true
 }
 
-// Admits each packet in turn, and writes whether it conforms.
-pub fn Bucket.admit_all(edit self, packets: [Packet], edit verdicts: [Bool]) {
+// Whether the bucket has just the credit that the next packet may spend. So refilling late gives
+// the same credit as refilling at every packet would.
+pub spec fn Bucket.is_ready_for(self, at: Position) -> Bool {
+  at.has_terms(@rate, @capacity.value())
+    and if at.next_time() is some(time) {
+      @refilled_at <= time and @tokens_at(time) == at.next_credit()
+    }
+}
+
+// Admits each packet in turn, and writes whether it conforms. `at` is only for proofs.
+pub fn Bucket.admit_all(
+  edit self,
+  packets: [Packet],
+  edit verdicts: [Bool],
+  at: ProofOnly<Position> = conformance.anywhere(),
+) {
   require verdicts.size == packets.size
+
+  spec follows = at.leads_to(packets) and (old self).is_ready_for(at)
+
+  claim if follows {
+    at.has_verdicts(verdicts, packets.size) and @is_ready_for(at.skip(packets.size))
+  }
+
+  claim if not verdicts[..packets.size].has(true) { identical(self, old self) }
+  claim never allocates
+  claim never frees
 
   var done: Size = 0
   while done < packets.size {
-    done += @admit_window(packets[done..], edit verdicts[done..])
+    invariant done <= packets.size
+    invariant if follows {
+      at.has_verdicts(verdicts, done) and @is_ready_for(at.skip(done))
+    }
+
+    invariant if not verdicts[..done].has(true) { identical(self, old self) }
+
+    prove if follows { at.skip(done).leads_to(packets[done..]) }
+    done += @admit_window(packets[done..], edit verdicts[done..], proof_only(at.skip(done)))
     end = min(done + narrow.packets_between_windows, packets.size)
-    @admit_each(packets[done..end], edit verdicts[done..end])
+    prove if follows {
+      at.skip(done).leads_to(packets[done..end]) and @is_ready_for(at.skip(done))
+    }
+
+    @admit_each(packets[done..end], edit verdicts[done..end], proof_only(at.skip(done)))
     done = end
   }
 }
 
-fn Bucket.admit_each(edit self, packets: [Packet], edit verdicts: [Bool]) {
+fn Bucket.admit_each(edit self, packets: [Packet], edit verdicts: [Bool], at: ProofOnly<Position>) {
   require verdicts.size == packets.size
 
+  spec follows = at.leads_to(packets) and (old self).is_ready_for(at)
+
+  claim if follows {
+    at.has_verdicts(verdicts, packets.size) and @is_ready_for(at.skip(packets.size))
+  }
+
+  claim if not verdicts[..packets.size].has(true) { identical(self, old self) }
+
   var bucket = self
-  for at, packet in packets { verdicts[at] = bucket.admit(packet) }
+  for i, packet in packets {
+    invariant if follows {
+      at.has_verdicts(verdicts, i) and bucket.is_ready_for(at.skip(i))
+    }
+
+    invariant if not verdicts[..i].has(true) { identical(bucket, self) }
+
+    prove if follows { packet.arrival >= bucket.refilled_at }
+    verdicts[i] = bucket.admit(packet)
+  }
+
   self = bucket
 }
 
 // Admits the packets that fit one window, and returns how many there were.
-fn Bucket.admit_window(edit self, packets: [Packet], edit verdicts: [Bool]) -> Size {
+fn Bucket.admit_window(
+  edit self,
+  packets: [Packet],
+  edit verdicts: [Bool],
+  at: ProofOnly<Position>,
+) -> Size {
   require verdicts.size == packets.size
+
+  spec follows = at.leads_to(packets) and (old self).is_ready_for(at)
+
+  claim result <= packets.size
+  claim if follows {
+    at.has_verdicts(verdicts, result) and @is_ready_for(at.skip(result))
+  }
+
+  claim if not verdicts[..result].has(true) { identical(self, old self) }
 
   if packets.size < narrow.group_size { return 0 }
 
   start = packets[0].arrival
   window = Window.open(@rate, @capacity, start) else return 0
+  prove if follows { start >= @refilled_at }
   tokens = narrow.amount(@available_at(start)) else return 0
 
   var bucket = NarrowBucket { tokens, refilled_at: 0 }
-  count = bucket.admit_all(window, packets, edit verdicts)
+  count = bucket.admit_all(window, packets, edit verdicts, at)
   if verdicts[..count].find_last_where(conforms => conforms) is some(last) {
     (@tokens, @refilled_at) = (narrow.widen(bucket.tokens), packets[last].arrival)
   }
@@ -113,6 +182,12 @@ data NarrowBucket { tokens: Amount, refilled_at: Amount }
 
 // Each `if` but the first only chooses a value, so the time doesn't depend on the verdicts.
 inline fn NarrowBucket.admit(edit self, window: Window, now: Amount, packet: Packet) -> Bool {
+  spec exact = min(window.capacity, old @tokens + now - old @refilled_at)
+
+  claim result == (price(packet) <= exact)
+  claim if result { @tokens == exact - price(packet) and @refilled_at == now }
+  claim if not result { identical(self, old self) }
+
   cost = window.cost(packet) else {
     hint.cold_path()
     return false
@@ -126,21 +201,72 @@ inline fn NarrowBucket.admit(edit self, window: Window, now: Amount, packet: Pac
   conforms
 }
 
+spec fn NarrowBucket.is_ready_for(self, window: Window, at: Position) -> Bool {
+  at.has_terms(window.rate, window.capacity)
+    and if at.next_time() is some(time) {
+      window.start <= time
+        and @refilled_at <= window.scale(time)
+        and min(window.capacity, @tokens + window.scale(time) - @refilled_at) == at.next_credit()
+    }
+}
+
+// Whether the bucket was last changed by the last of the first `count` packets that passed.
+spec fn NarrowBucket.came_from(
+  self,
+  first: NarrowBucket,
+  window: Window,
+  packets: [Packet],
+  verdicts: [Bool],
+  count: Int,
+) -> Bool {
+  0 <= count <= packets.size
+    and count <= verdicts.size
+    and (verdicts[..count].has(true) or identical(self, first))
+    and every last in 0..count {
+      if verdicts[last] and every later in last + 1..count { not verdicts[later] } {
+        @tokens <= window.capacity and @refilled_at == window.scale(packets[last].arrival)
+      }
+    }
+}
+
 // Returns how many packets it decided.
 fn NarrowBucket.admit_all(
   edit self,
   window: Window,
   packets: [Packet],
   edit verdicts: [Bool],
+  at: ProofOnly<Position>,
 ) -> Size {
   require verdicts.size == packets.size
+
+  spec follows = at.leads_to(packets) and (old self).is_ready_for(window, at)
+
   claim result <= packets.size
+  claim if follows {
+    at.has_verdicts(verdicts, result) and @is_ready_for(window, at.skip(result))
+  }
+
+  claim @came_from(old self, window, packets, verdicts, result)
 
   hint.no_inline()
   var state = self, done: Size = 0
   while done + narrow.group_size <= packets.size {
+    invariant done <= packets.size
+    invariant if follows {
+      at.has_verdicts(verdicts, done) and state.is_ready_for(window, at.skip(done))
+    }
+
+    invariant state.came_from(self, window, packets, verdicts, done)
+
     for k in 0..narrow.group_size {
+      invariant if follows {
+        at.has_verdicts(verdicts, done + k) and state.is_ready_for(window, at.skip(done + k))
+      }
+
+      invariant state.came_from(self, window, packets, verdicts, done + k)
+
       packet = packets[done + k]
+      prove if follows { packet.arrival >= window.start }
       now = window.earned_by(packet.arrival) else {
         self = state
         return done + k
@@ -156,11 +282,25 @@ fn NarrowBucket.admit_all(
   done
 }
 
-// Returns a verdict for each packet, which is true if it conforms.
-pub fn police(contract: Contract, trace: Trace) -> List<Bool> {
-  tested claim are_exact(result, contract, trace.packets)
+// Returns a verdict for each packet, which is true if it conforms. The trace is policed in batches
+// of the sizes in `cuts`, and then one of the rest.
+pub fn police(contract: Contract, trace: Trace, cuts: [Size] = []) -> List<Bool> {
+  claim are_exact(result, contract, trace.packets)
+  claim never panics
 
-  var bucket = Bucket(contract), verdicts = List.filled(trace.packets.size, false)
-  bucket.admit_all(trace.packets, edit verdicts)
+  packets = trace.packets[..]
+  spec start = Position { contract, whole: packets, index: 0 }
+  var bucket = Bucket(contract), verdicts = List.filled(packets.size, false), done: Size = 0
+  for batch in 0..cuts.size + 1 {
+    invariant done <= packets.size and verdicts.size == packets.size
+    invariant if batch > cuts.size { done == packets.size }
+    invariant start.has_verdicts(verdicts, done) and bucket.is_ready_for(start.skip(done))
+
+    end = if batch < cuts.size { min(done + cuts[batch], packets.size) } else { packets.size }
+    prove start.skip(done).leads_to(packets[done..end])
+    bucket.admit_all(packets[done..end], edit verdicts[done..end], proof_only(start.skip(done)))
+    done = end
+  }
+
   verdicts
 }

@@ -14,7 +14,7 @@ pub spec fn is_in_order(packets: [Packet]) -> Bool {
 }
 
 // The packet at `index`, counting from 0, arrived earlier than the one before it.
-pub data WentBackward { index: Size, arrival: u64, previous: u64 }
+pub data WentBackward { index: Int, arrival: u64, previous: u64 }
 
 WentBackward is Shown {
   fn text(self) -> LogLine {
@@ -58,7 +58,7 @@ pub fn Trace.add(edit self, packet: Packet) {
 
   previous = @latest()
   if packet.arrival < previous {
-    fail WentBackward { index: @end().index, arrival: packet.arrival, previous }
+    fail WentBackward { index: @start.index + @packets.size, arrival: packet.arrival, previous }
   }
 
   @packets.push(packet)
@@ -68,10 +68,53 @@ pub fn Trace.add(edit self, packet: Packet) {
 pub simd fn Trace.add_all(edit self, sizes: [u32], arrivals: [u64]) -> Bool {
   require sizes.size == arrivals.size
 
+  spec before = old @packets
+
+  claim @start == old @start
+  claim result != goes_backward(before.last()?.arrival else @start.time, arrivals, arrivals.size)
+  claim if result {
+    has_appended(before, @packets, sizes, arrivals, sizes.size)
+  } else {
+    @packets == before
+  }
+
   var is_backward = arrivals.first() is some(first) and first < @latest()
-  for i in 1..arrivals.size { is_backward |= arrivals[i] < arrivals[i - 1] }
+  for i in 1..arrivals.size {
+    invariant is_backward == goes_backward(before.last()?.arrival else @start.time, arrivals, i)
+
+    is_backward |= arrivals[i] < arrivals[i - 1]
+  }
+
   if is_backward { return false }
 
-  for i, arrival in arrivals { @packets.push(Packet { size: sizes[i], arrival }) }
+  for i, arrival in arrivals {
+    invariant has_appended(before, @packets, sizes, arrivals, i)
+
+    @packets.push(Packet { size: sizes[i], arrival })
+  }
+
   true
+}
+
+// Whether any of the first `count` times is earlier than the one before it.
+spec fn goes_backward(previous: Int, arrivals: [u64], count: Int) -> Bool {
+  arrivals.size > 0
+    and (arrivals[0] < previous
+      or any i in 1..min(count, arrivals.size) { arrivals[i] < arrivals[i - 1] })
+}
+
+spec fn has_appended(
+  before: [Packet],
+  after: [Packet],
+  sizes: [u32],
+  arrivals: [u64],
+  count: Int,
+) -> Bool {
+  0 <= count <= sizes.size
+    and count <= arrivals.size
+    and after.size == before.size + count
+    and (every i in 0..before.size { after[i] == before[i] })
+    and every i in before.size..after.size {
+      after[i].size == sizes[i - before.size] and after[i].arrival == arrivals[i - before.size]
+    }
 }
