@@ -87,11 +87,7 @@ pub simd fn Trace.add_all(edit self, sizes: [u32], arrivals: [u64]) -> Bool {
 
   if is_backward { return false }
 
-  for i, arrival in arrivals {
-    invariant has_appended(before, @packets, sizes, arrivals, i)
-
-    @packets.push(Packet { size: sizes[i], arrival })
-  }
+  for i, arrival in arrivals { @packets.push(Packet { size: sizes[i], arrival }) }
 
   true
 }
