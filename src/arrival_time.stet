@@ -2,7 +2,6 @@
 //
 // Sending a byte takes 10^9 / rate nanoseconds, which is seldom a whole number. So times are kept
 // in ticks of 1 / rate nanoseconds, in each of which the rate sends exactly one nanobyte.
-import hint
 import u128 { U128 }
 import ./conformance { Position, are_exact, price }
 import ./narrow { Amount, Window }
@@ -154,7 +153,7 @@ data NarrowSchedule { due: Due }
 
 type Due = Int where 0 <= it < 2 * narrow.limit
 
-// Each `if` but the first only chooses a value, so the time doesn't depend on the verdicts.
+// Each `if` only chooses a value, so the time doesn't depend on the verdicts.
 inline fn NarrowSchedule.admit(edit self, window: Window, now: Amount, packet: Packet) -> Bool {
   spec lead = max(old @due - now, 0) + price(packet)
 
@@ -162,10 +161,7 @@ inline fn NarrowSchedule.admit(edit self, window: Window, now: Amount, packet: P
   claim if result { @due == now + lead }
   claim if not result { identical(self, old self) }
 
-  cost = window.cost(packet) else {
-    hint.cold_path()
-    return false
-  }
+  cost = window.cost(packet) else return false
 
   // A packet that isn't early always conforms. Testing that last leaves the next packet less to
   // wait for than taking the later of the two times first would.
@@ -219,7 +215,6 @@ fn NarrowSchedule.admit_all(
 
   claim @came_from(old self, window, verdicts, result)
 
-  hint.no_inline()
   var state = self, done: Size = 0
   while done + narrow.group_size <= packets.size {
     invariant done <= packets.size

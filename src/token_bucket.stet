@@ -1,5 +1,4 @@
 // A token bucket that's refilled lazily, when a packet arrives.
-import hint
 import u128 { U128 }
 import ./conformance { Position, are_exact, price }
 import ./narrow { Amount, Window }
@@ -180,7 +179,7 @@ fn Bucket.admit_window(
 // for a multiplication that depends on the one before.
 data NarrowBucket { tokens: Amount, refilled_at: Amount }
 
-// Each `if` but the first only chooses a value, so the time doesn't depend on the verdicts.
+// Each `if` only chooses a value, so the time doesn't depend on the verdicts.
 inline fn NarrowBucket.admit(edit self, window: Window, now: Amount, packet: Packet) -> Bool {
   spec exact = min(window.capacity, old @tokens + now - old @refilled_at)
 
@@ -188,10 +187,7 @@ inline fn NarrowBucket.admit(edit self, window: Window, now: Amount, packet: Pac
   claim if result { @tokens == exact - price(packet) and @refilled_at == now }
   claim if not result { identical(self, old self) }
 
-  cost = window.cost(packet) else {
-    hint.cold_path()
-    return false
-  }
+  cost = window.cost(packet) else return false
 
   left = now - cost - @refilled_at + @tokens
   conforms = left >= 0
@@ -248,7 +244,6 @@ fn NarrowBucket.admit_all(
 
   claim @came_from(old self, window, packets, verdicts, result)
 
-  hint.no_inline()
   var state = self, done: Size = 0
   while done + narrow.group_size <= packets.size {
     invariant done <= packets.size
