@@ -3,6 +3,7 @@
 ## Open questions
 - **Which column comes first?** SPEC.md gives no trace format. A line is a size and then an arrival time, in the order that SPEC.md names them.
 - **Does the bucket start full?** SPEC.md doesn't say. It does, as in RFC 2697, so a trace may open with a whole burst.
+- **Is one timed pass over a long trace enough?** SPEC.md doesn't say how long to measure, and the tuning ticket counts the whole run's time. So a long trace is timed on the pass that gives its verdicts, and isn't repeated. The times vary more from run to run than those of a longer measurement would.
 
 ## Rules that must always hold
 1. The token bucket and the arrival-time test give every packet the same verdict.

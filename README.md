@@ -1,5 +1,5 @@
 # policer
-Polices a packet trace in two ways: with a lazily refilled token bucket, and with a theoretical-arrival-time test (virtual scheduling, or GCRA). It reports any packet on which they disagree, and times both. Both count in billionths of a byte, with 128-bit integers, so nothing is rounded.
+Polices a packet trace in two ways: with a lazily refilled token bucket, and with a theoretical-arrival-time test (virtual scheduling, or GCRA). It reports any packet on which they disagree, and times both. Both count in billionths of a byte, so nothing is rounded. They use 64-bit integers while the numbers fit, and 128-bit ones otherwise.
 
 Build it with `stet build -o tmp/policer`.
 
@@ -12,11 +12,13 @@ Each line has a packet's size in bytes and its arrival time in nanoseconds. The 
     token bucket:      2 passed, 1 marked
     arrival-time test: 2 passed, 1 marked
     disagreements:     0
-    token bucket:      6.52 ns per packet
-    arrival-time test: 5.71 ns per packet
-    faster:            arrival-time test, 1.14x
+    token bucket:      8.20 ns per packet
+    arrival-time test: 7.19 ns per packet
+    faster:            arrival-time test, 1.15x
 
-Name a file to read that in place of standard input. Blank lines and lines that begin with `#` are skipped, and packets are numbered from 0. Sizes, times and the burst go up to 2^64 − 1, and the rate to 2^63 − 1. The trace is held in memory, at 16 bytes a packet.
+Name a file to read that in place of standard input. Blank lines and lines that begin with `#` are skipped, and packets are numbered from 0. Sizes, times and the burst go up to 2^64 − 1, and the rate to 2^63 − 1.
+
+A trace of any length is policed in a few MB, and a file of 4 MiB or more is shared among up to 8 cores. `--list-marked` adds about 5 bytes for each marked packet, since nothing is printed until the whole trace is known to be valid. Reading is quickest when the lines all have the same spacing and no comments come between them.
 
 The exit code is 0 if the methods agree, 1 if they don't, and 2 for a bad option, output that can't be written, or a bad trace, such as one whose time goes backward.
 
@@ -26,22 +28,29 @@ The exit code is 0 if the methods agree, 1 if they don't, and 2 for a bad option
     $ tmp/policer bench
     rate 125000000 B/s, burst 15000 B, 100000 packets a trace, times per packet
     trace        load  marked  disagreements   bucket  arrival-time  faster
-    sparse         1%       0              0  3.92 ns       3.47 ns  arrival-time test, 1.13x
-    light         50%       0              0  3.79 ns       3.36 ns  arrival-time test, 1.13x
-    matched      100%    2118              0  4.27 ns       3.67 ns  arrival-time test, 1.17x
-    overloaded   200%   36305              0  8.58 ns       3.39 ns  arrival-time test, 2.54x
-    saturating  1000%   74576              0  6.85 ns       3.36 ns  arrival-time test, 2.04x
+    sparse         1%       0              0  1.93 ns       1.64 ns  arrival-time test, 1.16x
+    light         50%       0              0  1.88 ns       1.64 ns  arrival-time test, 1.16x
+    matched      100%    2118              0  1.87 ns       1.63 ns  arrival-time test, 1.15x
+    overloaded   200%   36305              0  1.88 ns       1.63 ns  arrival-time test, 1.15x
+    saturating  1000%   74576              0  1.92 ns       1.64 ns  arrival-time test, 1.15x
 
-A time is the median of repeated passes over the whole trace, divided by its packets, and the ratio compares the passes round by round. Use long traces: each pass also allocates its list of verdicts, and a processor can learn a short trace's branches. The times depend on the machine and the compiler. In this run the bucket branched on each verdict, which is slow when verdicts are hard to predict, and the arrival-time test didn't.
+## How the methods are timed
+Each method decides the packets one after another, on one core at a time, with the packets in that core's cache. A time is the median of several rounds, and the ratio compares the methods round by round.
+- **A long trace is timed as it's policed,** in laps of up to 2,048 packets. Every packet is timed once under each method. The laps are dealt out in turn to up to 100 rounds.
+- **A trace of up to 131,072 packets is policed again and again,** for about 10 ms a method. For a file of 4 MiB or more, that limit is 16,384. Each pass also allocates its list of verdicts, which is most of the time on a very short trace.
+
+A run is brief, so its times show how busy the machine was at that moment, and the ratio is steadier than they are. Other cores go on reading or generating while a lap is timed. For the quietest figures, set `STET_CORES=1` and use a long trace.
+
+In 64 bits neither method branches on a verdict, so the load makes little difference. Both take about twice as long in 128 bits, which they need if the burst is over 2.3 GB, or the rate earns that much every few packets.
 
 ## What's proved
-For every rate, burst size and trace:
+For every rate, burst size and trace, however it's cut into batches:
 - Both methods give every packet the same verdict, with no overflow or panic.
 - No credit is invented. Over any stretch of the trace, the bytes that pass are at most the burst size plus the rate multiplied by the time, in exact arithmetic.
 - No credit is lost. A packet is marked only if passing it would have put some stretch over that limit.
 - The bucket never holds more than the burst size.
 - A marked packet leaves both states unchanged.
-- A packet is refused from a trace, with its index, exactly when it arrives earlier than the one before it.
+- A packet is refused from a batch, with its index, exactly when it arrives earlier than the one before it. Joining up the batches of a file is only tested.
 - Deciding a packet never allocates or frees memory.
 
-Reading the file and the options, generating traces, timing, and counting and printing the results are only tested. Since the real methods never disagree, the report of a disagreement is tested on made-up verdicts, and exit code 1 isn't tested. Both methods are also tested against a plain model, a nanosecond either side of rounding boundaries.
+Reading the file and the options, generating traces, handing the batches to the methods in order on several cores, timing, and counting and printing the results are only tested. Since the real methods never disagree, the report of a disagreement is tested on made-up verdicts, and exit code 1 isn't tested. Both methods are also tested against a plain model, a nanosecond either side of rounding boundaries. The fast reader and generator are tested against plain ones.

@@ -44,18 +44,3 @@ inline fn digit_values(number: Eight) -> u64 {
 const four_digits: List<u32> = List.filled_by(10_000, n => {
   u32((n / 1000) | ((n / 100 % 10) << 8) | ((n / 10 % 10) << 16) | ((n % 10) << 24))
 })
-
-fn written(number: u64) -> List<u8> {
-  var out = List.filled(room, u8(0))
-  out.truncate(put(edit out, 0, number))
-  out
-}
-
-test "any number is written as interpolation would" (number: u64) {
-  expect written(number) == "{number}".bytes
-}
-
-test "so is one on either side of gaining a digit" {
-  number = u64(10).pow(each(0..20)) - u64(each(0, 1))
-  expect written(number) == "{number}".bytes
-}

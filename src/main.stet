@@ -31,7 +31,7 @@ data Bench {
   seed: Int = 1,                   // the same seed gives the same traces
 }
 
-type PacketCount = Int where 1 <= it <= 1 << 48  // No list can be longer.
+type PacketCount = Int where 1 <= it <= 1 << 48
 
 Command is cli.Cli
 Bench is cli.Cli

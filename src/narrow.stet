@@ -38,9 +38,10 @@ pub inline fn Window.open(rate: Rate, capacity: U128, start: u64) -> Window? {
   }
 }
 
+// What the rate earns from the start of the window until any time.
 pub spec fn Window.scale(self, time: Int) -> Int { (time - @start) * @rate }
 
-// What the rate earns from the start of the window until `time`, or none if that's outside it.
+// The same, or none if the time is outside the window.
 pub fn Window.earned_by(self, time: u64) -> Amount? {
   require time >= @start
   claim if result is some(now) { now == @scale(time) }
