@@ -3,9 +3,10 @@
 // Sending a byte takes 10^9 / rate nanoseconds, which is seldom a whole number. So times are kept
 // in ticks of 1 / rate nanoseconds, in each of which the rate sends exactly one nanobyte.
 import u128 { U128 }
-import ./conformance { Position, are_exact, price }
+import ./conformance { Position, price }
+import ./envelope { Run }
 import ./narrow { Amount, Window }
-import ./trace { Trace }
+import ./policer { Method }
 import ./traffic { Contract, Packet, Rate, nanobytes, nanobytes_per_byte }
 
 // `due` is the theoretical arrival time: when all that has passed would have been sent, at exactly
@@ -14,12 +15,6 @@ import ./traffic { Contract, Packet, Rate, nanobytes, nanobytes_per_byte }
 pub type Schedule { pub readonly rate: Rate, pub readonly tolerance: U128, pub readonly due: U128 }
   claim @due.value() <= (1 << 127) + @tolerance.value()
   claim @tolerance.value() < (1 << 64) * nanobytes_per_byte
-
-pub fn Schedule.new(contract: Contract) -> Schedule {
-  claim result.tolerance.value() == contract.burst * nanobytes_per_byte
-
-  Schedule { rate: contract.rate, tolerance: nanobytes(contract.burst), due: u128.zero }
-}
 
 // How many ticks the theoretical arrival time is ahead of `time`, which is in nanoseconds.
 pub spec fn Schedule.lead_at(self, time: Int) -> Int { max(@due.value() - time * @rate, 0) }
@@ -47,43 +42,43 @@ pub inline fn Schedule.admit(edit self, packet: Packet) -> Bool {
 }
 
 // Whether the tolerance that's unused is just the credit that the next packet may spend.
-pub spec fn Schedule.is_ready_for(self, at: Position) -> Bool {
+spec fn Schedule.is_ready_for(self, at: Position) -> Bool {
   at.has_terms(@rate, @tolerance.value())
-    and if at.next_time() is some(time) { @tolerance.value() - @lead_at(time) == at.next_credit() }
+    and @tolerance.value() - @lead_at(at.next_time()) == at.next_credit()
 }
 
-// Admits each packet in turn, and writes whether it conforms. `at` is only for proofs.
-pub fn Schedule.admit_all(
-  edit self,
-  packets: [Packet],
-  edit verdicts: [Bool],
-  at: ProofOnly<Position> = conformance.anywhere(),
-) {
-  require verdicts.size == packets.size
+pub Schedule is Method {
+  fn new(contract: Contract) -> Schedule {
+    claim result.tolerance.value() == contract.burst * nanobytes_per_byte
 
-  spec follows = at.leads_to(packets) and (old self).is_ready_for(at)
-
-  claim if follows {
-    at.has_verdicts(verdicts, packets.size) and @is_ready_for(at.skip(packets.size))
+    Schedule { rate: contract.rate, tolerance: nanobytes(contract.burst), due: u128.zero }
   }
 
-  claim if not verdicts[..packets.size].has(true) { identical(self, old self) }
-  claim never allocates
-  claim never frees
+  spec fn has_policed(self, run: Run) -> Bool { @is_ready_for(run.position([])) }
 
-  var done: Size = 0
-  while done < packets.size {
-    invariant done <= packets.size
-    invariant if follows {
-      at.has_verdicts(verdicts, done) and @is_ready_for(at.skip(done))
+  fn admit_all(edit self, packets: [Packet], edit verdicts: [Bool], earlier: ProofOnly<Run>) {
+    claim if not verdicts[..packets.size].has(true) { identical(self, old self) }
+    claim never allocates
+    claim never frees
+    claim never panics
+
+    spec at = earlier.position(packets)
+    proof conformance.later_packets_change_nothing(earlier.contract, earlier.packets, packets)
+    prove at.leads_to(packets) and @is_ready_for(at)
+
+    var done: Size = 0
+    while done < packets.size {
+      invariant done <= packets.size
+      invariant at.has_verdicts(verdicts, done) and @is_ready_for(at.skip(done))
+      invariant if not verdicts[..done].has(true) { identical(self, old self) }
+
+      done += @admit_window(packets[done..], edit verdicts[done..], proof_only(at.skip(done)))
+      end = min(done + narrow.packets_between_windows, packets.size)
+      @admit_each(packets[done..end], edit verdicts[done..end], proof_only(at.skip(done)))
+      done = end
     }
 
-    invariant if not verdicts[..done].has(true) { identical(self, old self) }
-
-    done += @admit_window(packets[done..], edit verdicts[done..], proof_only(at.skip(done)))
-    end = min(done + narrow.packets_between_windows, packets.size)
-    @admit_each(packets[done..end], edit verdicts[done..end], proof_only(at.skip(done)))
-    done = end
+    prove earlier.then(packets, verdicts).position([]) == at.skip(packets.size)
   }
 }
 
@@ -94,21 +89,14 @@ fn Schedule.admit_each(
   at: ProofOnly<Position>,
 ) {
   require verdicts.size == packets.size
-
-  spec follows = at.leads_to(packets) and (old self).is_ready_for(at)
-
-  claim if follows {
-    at.has_verdicts(verdicts, packets.size) and @is_ready_for(at.skip(packets.size))
-  }
-
+  proved require at.leads_to(packets) and @is_ready_for(at)
+  claim at.has_verdicts(verdicts, packets.size) and @is_ready_for(at.skip(packets.size))
   claim if not verdicts[..packets.size].has(true) { identical(self, old self) }
+  claim never panics
 
   var schedule = self
   for i, packet in packets {
-    invariant if follows {
-      at.has_verdicts(verdicts, i) and schedule.is_ready_for(at.skip(i))
-    }
-
+    invariant at.has_verdicts(verdicts, i) and schedule.is_ready_for(at.skip(i))
     invariant if not verdicts[..i].has(true) { identical(schedule, self) }
 
     verdicts[i] = schedule.admit(packet)
@@ -125,15 +113,11 @@ fn Schedule.admit_window(
   at: ProofOnly<Position>,
 ) -> Size {
   require verdicts.size == packets.size
-
-  spec follows = at.leads_to(packets) and (old self).is_ready_for(at)
-
+  proved require at.leads_to(packets) and @is_ready_for(at)
   claim result <= packets.size
-  claim if follows {
-    at.has_verdicts(verdicts, result) and @is_ready_for(at.skip(result))
-  }
-
+  claim at.has_verdicts(verdicts, result) and @is_ready_for(at.skip(result))
   claim if not verdicts[..result].has(true) { identical(self, old self) }
+  claim never panics
 
   if packets.size < narrow.group_size { return 0 }
 
@@ -173,10 +157,8 @@ inline fn NarrowSchedule.admit(edit self, window: Window, now: Amount, packet: P
 
 spec fn NarrowSchedule.is_ready_for(self, window: Window, at: Position) -> Bool {
   at.has_terms(window.rate, window.capacity)
-    and if at.next_time() is some(time) {
-      window.start <= time
-        and window.capacity - max(@due - window.scale(time), 0) == at.next_credit()
-    }
+    and window.start <= at.next_time()
+    and window.capacity - max(@due - window.scale(at.next_time()), 0) == at.next_credit()
 }
 
 // Whether the schedule is unchanged if none of the first `count` packets passed, and otherwise is
@@ -205,30 +187,21 @@ fn NarrowSchedule.admit_all(
   at: ProofOnly<Position>,
 ) -> Size {
   require verdicts.size == packets.size
-
-  spec follows = at.leads_to(packets) and (old self).is_ready_for(window, at)
-
+  proved require at.leads_to(packets) and @is_ready_for(window, at)
   claim result <= packets.size
-  claim if follows {
-    at.has_verdicts(verdicts, result) and @is_ready_for(window, at.skip(result))
-  }
-
+  claim at.has_verdicts(verdicts, result) and @is_ready_for(window, at.skip(result))
   claim @came_from(old self, window, verdicts, result)
+  claim never panics
 
   var state = self, done: Size = 0
   while done + narrow.group_size <= packets.size {
     invariant done <= packets.size
-    invariant if follows {
-      at.has_verdicts(verdicts, done) and state.is_ready_for(window, at.skip(done))
-    }
-
+    invariant at.has_verdicts(verdicts, done) and state.is_ready_for(window, at.skip(done))
     invariant state.came_from(self, window, verdicts, done)
 
     for k in 0..narrow.group_size {
-      invariant if follows {
-        at.has_verdicts(verdicts, done + k) and state.is_ready_for(window, at.skip(done + k))
-      }
-
+      invariant at.has_verdicts(verdicts, done + k)
+        and state.is_ready_for(window, at.skip(done + k))
       invariant state.came_from(self, window, verdicts, done + k)
 
       packet = packets[done + k]
@@ -245,26 +218,4 @@ fn NarrowSchedule.admit_all(
 
   self = state
   done
-}
-
-// Returns a verdict for each packet, which is true if it conforms. The trace is policed in batches
-// of the sizes in `cuts`, and then one of the rest.
-pub fn police(contract: Contract, trace: Trace, cuts: [Size] = []) -> List<Bool> {
-  claim are_exact(result, contract, trace.packets)
-  claim never panics
-
-  packets = trace.packets[..]
-  spec start = Position { contract, whole: packets, index: 0 }
-  var schedule = Schedule(contract), verdicts = List.filled(packets.size, false), done: Size = 0
-  for batch in 0..cuts.size + 1 {
-    invariant done <= packets.size and verdicts.size == packets.size
-    invariant if batch > cuts.size { done == packets.size }
-    invariant start.has_verdicts(verdicts, done) and schedule.is_ready_for(start.skip(done))
-
-    end = if batch < cuts.size { min(done + cuts[batch], packets.size) } else { packets.size }
-    schedule.admit_all(packets[done..end], edit verdicts[done..end], proof_only(start.skip(done)))
-    done = end
-  }
-
-  verdicts
 }

@@ -1,38 +1,13 @@
-// Runs both methods on one trace, and finds where they differ.
+// Counts the two methods' verdicts, and finds where they differ.
 import masks
-import ./arrival_time
-import ./conformance { are_exact }
-import ./envelope { Run }
-import ./token_bucket
 import ./trace { Trace }
-import ./traffic { Contract, Packet }
+import ./traffic { Packet }
 
 // Each method's verdict on each packet, which is true if the packet conforms.
 pub data Verdicts { bucket: List<Bool>, schedule: List<Bool> } where bucket.size == schedule.size
 
-// This states what's proved of the two methods, for a trace that's cut into batches of any sizes.
-// The program gives the same batches to the same `admit_all` functions, in rig.stet.
-pub fn compare(contract: Contract, trace: Trace, cuts: [Size] = []) -> Verdicts {
-  // The two methods pass exactly the same packets.
-  claim result.bucket == result.schedule
-  claim are_exact(result.bucket, contract, trace.packets)
-  claim Run { contract, packets: trace.packets, verdicts: result.bucket }.invents_no_credit()
-  claim Run { contract, packets: trace.packets, verdicts: result.bucket }.loses_no_credit()
-  claim never panics
-
-  bucket = token_bucket.police(contract, trace, cuts)
-  schedule = arrival_time.police(contract, trace, cuts)
-  proof envelope.exact_verdicts_keep_the_contract(Run {
-    contract,
-    packets: trace.packets,
-    verdicts: bucket,
-  })
-
-  Verdicts { bucket, schedule }
-}
-
-// `compare` is proved to give none of these, so one that turns up points to a fault in the compiler
-// or the machine.
+// The methods are proved to agree on the same packets, so one of these points to a fault in handing
+// the packets over, or in the compiler or the machine.
 pub data Disagreement { index: Int, packet: Packet, bucket_passes: Bool }
 
 // What the verdicts on a trace come to.

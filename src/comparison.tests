@@ -1,4 +1,28 @@
+import ./arrival_time { Schedule }
+import ./policer { Method, Policer }
+import ./token_bucket { Bucket }
 import ./trace { Place }
+import ./traffic { Contract }
+
+// Polices the trace in batches of the sizes in `cuts`, and then one of the rest.
+fn police_in_batches<M: Method>(contract: Contract, whole: Trace, cuts: [Size]) -> List<Bool> {
+  var policing = Policer<M>(contract), batch = Trace(), verdicts = List<Bool>()
+  for size in cuts + [whole.packets.size] {
+    batch.restart(batch.end())
+    for packet in whole.packets[verdicts.size..].first_items(size) { batch.add(packet) }
+    verdicts.append(policing.police(batch))
+  }
+
+  expect verdicts == policer.police_whole<M>(contract, whole)
+  verdicts
+}
+
+pub fn compare(contract: Contract, whole: Trace, cuts: [Size] = []) -> Verdicts {
+  Verdicts {
+    bucket: police_in_batches<Bucket>(contract, whole, cuts),
+    schedule: police_in_batches<Schedule>(contract, whole, cuts),
+  }
+}
 
 fn trace_of(packets: [Packet]) -> Trace {
   var made = Trace()

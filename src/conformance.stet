@@ -4,15 +4,20 @@ import ./trace { is_in_order }
 import ./traffic { Contract, Packet, nanobytes_per_byte }
 
 // The nanobytes that packet `index` may spend: what the packet before it left, and what the rate
-// has earned since, up to the burst size.
+// has earned since, up to the burst size. After the last packet, it's what that one left.
 pub spec fn credit(contract: Contract, packets: [Packet], index: Int) -> Int {
   full = contract.burst * nanobytes_per_byte
-  if index <= 0 or index >= packets.size { return full }
+  if index <= 0 or index > packets.size { return full }
 
   previous = packets[index - 1]
   had = credit(contract, packets, index - 1)
   left = if price(previous) <= had { had - price(previous) } else { had }
-  min(full, left + (packets[index].arrival - previous.arrival) * contract.rate)
+  min(full, left + (time_at(packets, index) - previous.arrival) * contract.rate)
+}
+
+// When packet `index` arrives. After the last packet, time stands still.
+pub spec fn time_at(packets: [Packet], index: Int) -> Int {
+  if 0 <= index < packets.size { packets[index].arrival } else { packets.last()?.arrival else 0 }
 }
 
 pub spec fn price(packet: Packet) -> Int { packet.size * nanobytes_per_byte }
@@ -24,14 +29,9 @@ pub spec fn are_exact(verdicts: [Bool], contract: Contract, packets: [Packet]) -
   }
 }
 
-// The program only ever has one batch of a trace. So a method's claims are about any whole trace
-// that the batch could be part of, and this says which, and the index of the batch's first packet.
+// The program only ever has one batch of a trace. So a method's claims are about the whole trace up
+// to the end of that batch, and this has it, and the index of the next packet to decide.
 pub spec data Position { contract: Contract, whole: List<Packet>, index: Int }
-
-// For a caller that proves nothing from those claims.
-pub fn anywhere() -> ProofOnly<Position> {
-  proof_only(Position { contract: Contract { rate: 0, burst: 0 }, whole: [], index: 0 })
-}
 
 pub spec fn Position.skip(self, count: Int) -> Position {
   Position { ..self, index: @index + count }
@@ -58,9 +58,26 @@ pub spec fn Position.has_terms(self, rate: Int, full: Int) -> Bool {
   rate == @contract.rate and full == @contract.burst * nanobytes_per_byte
 }
 
-// When the next packet arrives, if there is one.
-pub spec fn Position.next_time(self) -> Int? {
-  if 0 <= @index < @whole.size { @whole[@index].arrival } else { none }
-}
+pub spec fn Position.next_time(self) -> Int { time_at(@whole, @index) }
 
 pub spec fn Position.next_credit(self) -> Int { credit(@contract, @whole, @index) }
+
+// Packets that come later change nothing that was decided before them, and the first of them finds
+// what the others left, and what has been earned since.
+pub proof fn later_packets_change_nothing(contract: Contract, seen: [Packet], later: [Packet]) {
+  spec whole = seen + later
+  spec wait = time_at(whole, seen.size) - time_at(seen, seen.size)
+
+  require is_in_order(whole)
+
+  claim every i in 0..seen.size { credit(contract, whole, i) == credit(contract, seen, i) }
+  claim credit(contract, whole, seen.size) == min(
+    contract.burst * nanobytes_per_byte,
+    credit(contract, seen, seen.size) + wait * contract.rate,
+  )
+
+  prove every i in 0..seen.size { credit(contract, whole, i) == credit(contract, seen, i) }
+  prove every i in 0..seen.size + 1 {
+    credit(contract, seen, i) <= contract.burst * nanobytes_per_byte
+  }
+}

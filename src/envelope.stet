@@ -1,12 +1,27 @@
 // The contract as its customer would put it, with no bucket and no schedule: over any stretch of a
 // trace, they may send the burst size plus the rate multiplied by the time. This is the check that
 // the rule in conformance.stet neither invents credit nor loses it.
-import ./conformance { are_exact, credit }
+import ./conformance { Position, are_exact, credit }
 import ./trace { is_in_order }
 import ./traffic { Contract, Packet }
 
 // A trace and the verdicts that it got.
 pub spec data Run { contract: Contract, packets: List<Packet>, verdicts: List<Bool> }
+
+pub spec fn Run.start(contract: Contract) -> Run { Run { contract, packets: [], verdicts: [] } }
+
+pub spec fn Run.then(self, packets: [Packet], verdicts: [Bool]) -> Run {
+  Run { ..self, packets: @packets + packets, verdicts: @verdicts + verdicts }
+}
+
+// The end of the run, in a trace that goes on with `later`.
+pub spec fn Run.position(self, later: [Packet]) -> Position {
+  Position { contract: @contract, whole: @packets + later, index: @packets.size }
+}
+
+pub spec fn Run.is_exact(self) -> Bool {
+  is_in_order(@packets) and are_exact(@verdicts, @contract, @packets)
+}
 
 // No stretch of the trace passes more than the contract allows.
 pub spec fn Run.invents_no_credit(self) -> Bool {
@@ -48,7 +63,7 @@ spec fn Run.passed_bytes(self, first: Int, end: Int) -> Int {
 }
 
 pub proof fn exact_verdicts_keep_the_contract(run: Run) {
-  require is_in_order(run.packets), are_exact(run.verdicts, run.contract, run.packets)
+  require run.is_exact()
 
   claim run.invents_no_credit()
   claim run.loses_no_credit()
@@ -72,7 +87,7 @@ pub proof fn exact_verdicts_keep_the_contract(run: Run) {
 
 // A packet's credit is the headroom of the tightest stretch that ends with it.
 proof fn credit_is_the_least_headroom(run: Run, last: Int) {
-  require is_in_order(run.packets), are_exact(run.verdicts, run.contract, run.packets)
+  require run.is_exact()
   require 0 <= last < run.packets.size
 
   spec available = credit(run.contract, run.packets, last)

@@ -1,5 +1,6 @@
 import random
 import ./arrival_time { Schedule }
+import ./envelope { Run }
 import ./token_bucket { Bucket }
 import ./traffic { Contract, nanobytes }
 
@@ -44,14 +45,15 @@ test "windows change no verdict and no state, wherever the packets are cut" (see
   packets = any_packets(contract, edit rng)
   var bucket = Bucket(contract), plain_bucket = copy bucket
   var schedule = Schedule(contract), plain_schedule = copy schedule
+  unproved: ProofOnly<Run> = proof_only(Run.start(contract))
   for batch in packets.chunks(1 + Int(cut)) {
     var verdicts = List.filled(batch.size, false)
-    bucket.admit_all(batch, edit verdicts)
+    bucket.admit_all(batch, edit verdicts, unproved)
     for at, packet in batch { expect verdicts[at] == plain_bucket.admit(packet) }
     expect bucket == plain_bucket
 
     verdicts.fill(true)
-    schedule.admit_all(batch, edit verdicts)
+    schedule.admit_all(batch, edit verdicts, unproved)
     for at, packet in batch { expect verdicts[at] == plain_schedule.admit(packet) }
     expect schedule == plain_schedule
   }

@@ -3,27 +3,26 @@
 // schedule.
 import ./arrival_time { Schedule }
 import ./comparison { Tally, Verdicts }
+import ./policer { Policer }
 import ./relay { Relay }
-import ./stopwatch { Speeds, Stopwatch }
+import ./stopwatch { Speeds }
 import ./token_bucket { Bucket }
 import ./trace { Trace }
 import ./traffic { Contract }
 
-pub locked port Buckets = Relay<Timed<Bucket>>
-pub locked port Schedules = Relay<Timed<Schedule>>
+pub locked port Buckets = Relay<Policer<Bucket>>
+pub locked port Schedules = Relay<Policer<Schedule>>
 pub locked port Records = Relay<Record>
-
-pub type Timed<Method> { method: Method, watch: Stopwatch }
 
 // `short` has the whole trace, until that has more than `max_kept` packets.
 pub type Record { tally: Tally, short: Trace?, max_kept: Size }
 
-pub fn buckets(traces: Size, contract: Contract) -> Relay<Timed<Bucket>> {
-  relay.new(traces, () => Timed { method: Bucket(contract), watch: Stopwatch() })
+pub fn buckets(traces: Size, contract: Contract) -> Relay<Policer<Bucket>> {
+  relay.new(traces, () => Policer<Bucket>(contract))
 }
 
-pub fn schedules(traces: Size, contract: Contract) -> Relay<Timed<Schedule>> {
-  relay.new(traces, () => Timed { method: Schedule(contract), watch: Stopwatch() })
+pub fn schedules(traces: Size, contract: Contract) -> Relay<Policer<Schedule>> {
+  relay.new(traces, () => Policer<Schedule>(contract))
 }
 
 // A trace of up to `max_kept` packets is kept, to be timed by repeating it.
@@ -33,16 +32,22 @@ pub fn records(traces: Size, max_kept: Size) -> Relay<Record> {
 
 // Polices batch `number` of a trace, after those before it.
 pub fn police(lane: Size, number: Int, batch: Trace) -> Verdicts {
-  size = batch.packets.size
-  var bucket = List.filled(size, false), schedule = List.filled(size, false)
-  relay.in_turn(Buckets, lane, number, (edit timed) => {
-    timed.watch.time(batch, edit bucket, (lap, edit out) => timed.method.admit_all(lap, edit out))
-  })
+  // Each method is given this batch once, and its own verdicts are the ones that are returned.
+  claim if succeeds { Policer.police.calls.size == 2 }
+  claim if succeeds {
+    any Policer<Bucket>.police(_, given) returned found {
+      given == batch and found == result.bucket
+    }
+  }
 
-  relay.in_turn(Schedules, lane, number, (edit timed) => {
-    timed.watch.time(batch, edit schedule, (lap, edit out) => timed.method.admit_all(lap, edit out))
-  })
+  claim if succeeds {
+    any Policer<Schedule>.police(_, given) returned found {
+      given == batch and found == result.schedule
+    }
+  }
 
+  bucket = relay.in_turn(Buckets, lane, number, (edit policer) => policer.police(batch))
+  schedule = relay.in_turn(Schedules, lane, number, (edit policer) => policer.police(batch))
   verdicts = Verdicts { bucket, schedule }
   tally = Tally.of(batch, verdicts)
   relay.in_turn(Records, lane, number, (edit record) => record.add(batch, tally))

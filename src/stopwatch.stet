@@ -1,10 +1,11 @@
 // Times the two methods. A long trace is timed as it's policed, a lap at a time. A short one would
 // be over too soon for that, so it's policed again and again.
 import extra/timing
-import ./arrival_time
-import ./token_bucket
+import ./arrival_time { Schedule }
+import ./policer
+import ./token_bucket { Bucket }
 import ./trace { Trace }
-import ./traffic { Contract, Packet }
+import ./traffic { Contract }
 
 // Each time is the median of the rounds, in nanoseconds per packet. `schedule_is` says how the
 // arrival-time test compares with the bucket.
@@ -27,27 +28,15 @@ data Round { packets: Int = 0, ns: Int = 0 }
 
 pub fn Stopwatch.new() -> Stopwatch { Stopwatch {} }
 
-// Times `police` on each lap of a batch. It's given the lap's packets, and writes their verdicts.
-pub inline fn Stopwatch.time(
-  edit self,
-  batch: Trace,
-  edit verdicts: [Bool],
-  police: fn([Packet], edit [Bool]),
-) {
-  require verdicts.size == batch.packets.size
+// How many of a batch's remaining packets go in the next lap, so that its laps are about equal.
+pub fn next_lap(remaining: Size) -> Size {
+  require remaining > 0
+  claim 0 < result <= remaining
 
-  size = batch.packets.size
-  laps = size.ceil_div(lap_size)
-  for lap in 0..laps {
-    from = size.mul_div(lap, laps, :floor) else panic("it's less than the size")
-    to = size.mul_div(lap + 1, laps, :floor) else panic("it's at most the size")
-    started = FineClock.nanos()
-    police(batch.packets[from..to], edit verdicts[from..to])
-    @add_lap(to - from, FineClock.nanos() - started)
-  }
+  remaining / remaining.ceil_div(lap_size)
 }
 
-fn Stopwatch.add_lap(edit self, packets: Int, ns: Int) {
+pub fn Stopwatch.add_lap(edit self, packets: Int, ns: Int) {
   if @laps < max_rounds { @rounds.push(Round {}) }
   edit round = @rounds[@laps % max_rounds]
   round.packets += packets
@@ -72,8 +61,8 @@ pub fn time_repeatedly(contract: Contract, timed: Trace) -> Speeds {
   // The contract is an input too, so that the compiler can't fold a known rate into the code.
   inputs = timing.inputs([Job { contract, timed }])
   report = timing.run(timing.Options { time_per_case: 10ms, rounds: 25 }, (edit bench) => {
-    bench.time("bucket", inputs, job => token_bucket.police(job.contract, job.timed))
-    bench.time("schedule", inputs, job => arrival_time.police(job.contract, job.timed))
+    bench.time("bucket", inputs, job => policer.police_whole<Bucket>(job.contract, job.timed))
+    bench.time("schedule", inputs, job => policer.police_whole<Schedule>(job.contract, job.timed))
   })
 
   [bucket, schedule] = report.cases else panic("two cases were timed")

@@ -1,8 +1,9 @@
 // A token bucket that's refilled lazily, when a packet arrives.
 import u128 { U128 }
-import ./conformance { Position, are_exact, price }
+import ./conformance { Position, price }
+import ./envelope { Run }
 import ./narrow { Amount, Window }
-import ./trace { Trace }
+import ./policer { Method }
 import ./traffic { Contract, Packet, Rate, nanobytes, nanobytes_per_byte }
 
 // The capacity and the tokens are in nanobytes. `tokens` is what the bucket held at `refilled_at`.
@@ -15,14 +16,6 @@ pub type Bucket {
   // Tokens never exceed the burst size.
   claim @tokens.value() <= @capacity.value()
   claim @capacity.value() < (1 << 64) * nanobytes_per_byte
-
-// A new bucket is full.
-pub fn Bucket.new(contract: Contract) -> Bucket {
-  claim result.capacity.value() == contract.burst * nanobytes_per_byte
-
-  capacity = nanobytes(contract.burst)
-  Bucket { rate: contract.rate, capacity, tokens: capacity, refilled_at: 0 }
-}
 
 // The nanobytes that the bucket has at `time`, if nothing is taken before then.
 pub spec fn Bucket.tokens_at(self, time: Int) -> Int {
@@ -68,73 +61,66 @@ pub inline fn Bucket.admit(edit self, packet: Packet) -> Bool {
 
 // Whether the bucket has just the credit that the next packet may spend. So refilling late gives
 // the same credit as refilling at every packet would.
-pub spec fn Bucket.is_ready_for(self, at: Position) -> Bool {
+spec fn Bucket.is_ready_for(self, at: Position) -> Bool {
   at.has_terms(@rate, @capacity.value())
-    and if at.next_time() is some(time) {
-      @refilled_at <= time and @tokens_at(time) == at.next_credit()
-    }
+    and @refilled_at <= at.next_time()
+    and @tokens_at(at.next_time()) == at.next_credit()
 }
 
-// Admits each packet in turn, and writes whether it conforms. `at` is only for proofs.
-pub fn Bucket.admit_all(
-  edit self,
-  packets: [Packet],
-  edit verdicts: [Bool],
-  at: ProofOnly<Position> = conformance.anywhere(),
-) {
-  require verdicts.size == packets.size
+pub Bucket is Method {
+  // A new bucket is full.
+  fn new(contract: Contract) -> Bucket {
+    claim result.capacity.value() == contract.burst * nanobytes_per_byte
 
-  spec follows = at.leads_to(packets) and (old self).is_ready_for(at)
-
-  claim if follows {
-    at.has_verdicts(verdicts, packets.size) and @is_ready_for(at.skip(packets.size))
+    capacity = nanobytes(contract.burst)
+    Bucket { rate: contract.rate, capacity, tokens: capacity, refilled_at: 0 }
   }
 
-  claim if not verdicts[..packets.size].has(true) { identical(self, old self) }
-  claim never allocates
-  claim never frees
+  spec fn has_policed(self, run: Run) -> Bool { @is_ready_for(run.position([])) }
 
-  var done: Size = 0
-  while done < packets.size {
-    invariant done <= packets.size
-    invariant if follows {
-      at.has_verdicts(verdicts, done) and @is_ready_for(at.skip(done))
+  fn admit_all(edit self, packets: [Packet], edit verdicts: [Bool], earlier: ProofOnly<Run>) {
+    claim if not verdicts[..packets.size].has(true) { identical(self, old self) }
+    claim never allocates
+    claim never frees
+    claim never panics
+
+    spec at = earlier.position(packets)
+    proof conformance.later_packets_change_nothing(earlier.contract, earlier.packets, packets)
+    prove at.leads_to(packets) and @is_ready_for(at)
+
+    var done: Size = 0
+    while done < packets.size {
+      invariant done <= packets.size
+      invariant at.has_verdicts(verdicts, done) and @is_ready_for(at.skip(done))
+      invariant if not verdicts[..done].has(true) { identical(self, old self) }
+
+      prove at.skip(done).leads_to(packets[done..])
+      done += @admit_window(packets[done..], edit verdicts[done..], proof_only(at.skip(done)))
+      end = min(done + narrow.packets_between_windows, packets.size)
+      prove at.skip(done).leads_to(packets[done..end]) and @is_ready_for(at.skip(done))
+      spec before = verdicts
+      @admit_each(packets[done..end], edit verdicts[done..end], proof_only(at.skip(done)))
+      prove verdicts[..end] == before[..done] + verdicts[done..end]
+      done = end
     }
 
-    invariant if not verdicts[..done].has(true) { identical(self, old self) }
-
-    prove if follows { at.skip(done).leads_to(packets[done..]) }
-    done += @admit_window(packets[done..], edit verdicts[done..], proof_only(at.skip(done)))
-    end = min(done + narrow.packets_between_windows, packets.size)
-    prove if follows {
-      at.skip(done).leads_to(packets[done..end]) and @is_ready_for(at.skip(done))
-    }
-
-    @admit_each(packets[done..end], edit verdicts[done..end], proof_only(at.skip(done)))
-    done = end
+    prove earlier.then(packets, verdicts).position([]) == at.skip(packets.size)
   }
 }
 
 fn Bucket.admit_each(edit self, packets: [Packet], edit verdicts: [Bool], at: ProofOnly<Position>) {
   require verdicts.size == packets.size
-
-  spec follows = at.leads_to(packets) and (old self).is_ready_for(at)
-
-  claim if follows {
-    at.has_verdicts(verdicts, packets.size) and @is_ready_for(at.skip(packets.size))
-  }
-
+  proved require at.leads_to(packets) and @is_ready_for(at)
+  claim at.has_verdicts(verdicts, packets.size) and @is_ready_for(at.skip(packets.size))
   claim if not verdicts[..packets.size].has(true) { identical(self, old self) }
+  claim never panics
 
   var bucket = self
   for i, packet in packets {
-    invariant if follows {
-      at.has_verdicts(verdicts, i) and bucket.is_ready_for(at.skip(i))
-    }
-
+    invariant at.has_verdicts(verdicts, i) and bucket.is_ready_for(at.skip(i))
     invariant if not verdicts[..i].has(true) { identical(bucket, self) }
 
-    prove if follows { packet.arrival >= bucket.refilled_at }
+    prove packet.arrival >= bucket.refilled_at
     verdicts[i] = bucket.admit(packet)
   }
 
@@ -149,21 +135,17 @@ fn Bucket.admit_window(
   at: ProofOnly<Position>,
 ) -> Size {
   require verdicts.size == packets.size
-
-  spec follows = at.leads_to(packets) and (old self).is_ready_for(at)
-
+  proved require at.leads_to(packets) and @is_ready_for(at)
   claim result <= packets.size
-  claim if follows {
-    at.has_verdicts(verdicts, result) and @is_ready_for(at.skip(result))
-  }
-
+  claim at.has_verdicts(verdicts, result) and @is_ready_for(at.skip(result))
   claim if not verdicts[..result].has(true) { identical(self, old self) }
+  claim never panics
 
   if packets.size < narrow.group_size { return 0 }
 
   start = packets[0].arrival
   window = Window.open(@rate, @capacity, start) else return 0
-  prove if follows { start >= @refilled_at }
+  prove start >= @refilled_at
   tokens = narrow.amount(@available_at(start)) else return 0
 
   var bucket = NarrowBucket { tokens, refilled_at: 0 }
@@ -198,12 +180,11 @@ inline fn NarrowBucket.admit(edit self, window: Window, now: Amount, packet: Pac
 }
 
 spec fn NarrowBucket.is_ready_for(self, window: Window, at: Position) -> Bool {
+  now = window.scale(at.next_time())
   at.has_terms(window.rate, window.capacity)
-    and if at.next_time() is some(time) {
-      window.start <= time
-        and @refilled_at <= window.scale(time)
-        and min(window.capacity, @tokens + window.scale(time) - @refilled_at) == at.next_credit()
-    }
+    and window.start <= at.next_time()
+    and @refilled_at <= now
+    and min(window.capacity, @tokens + now - @refilled_at) == at.next_credit()
 }
 
 // Whether the bucket was last changed by the last of the first `count` packets that passed.
@@ -234,34 +215,25 @@ fn NarrowBucket.admit_all(
   at: ProofOnly<Position>,
 ) -> Size {
   require verdicts.size == packets.size
-
-  spec follows = at.leads_to(packets) and (old self).is_ready_for(window, at)
-
+  proved require at.leads_to(packets) and @is_ready_for(window, at)
   claim result <= packets.size
-  claim if follows {
-    at.has_verdicts(verdicts, result) and @is_ready_for(window, at.skip(result))
-  }
-
+  claim at.has_verdicts(verdicts, result) and @is_ready_for(window, at.skip(result))
   claim @came_from(old self, window, packets, verdicts, result)
+  claim never panics
 
   var state = self, done: Size = 0
   while done + narrow.group_size <= packets.size {
     invariant done <= packets.size
-    invariant if follows {
-      at.has_verdicts(verdicts, done) and state.is_ready_for(window, at.skip(done))
-    }
-
+    invariant at.has_verdicts(verdicts, done) and state.is_ready_for(window, at.skip(done))
     invariant state.came_from(self, window, packets, verdicts, done)
 
     for k in 0..narrow.group_size {
-      invariant if follows {
-        at.has_verdicts(verdicts, done + k) and state.is_ready_for(window, at.skip(done + k))
-      }
-
+      invariant at.has_verdicts(verdicts, done + k)
+        and state.is_ready_for(window, at.skip(done + k))
       invariant state.came_from(self, window, packets, verdicts, done + k)
 
       packet = packets[done + k]
-      prove if follows { packet.arrival >= window.start }
+      prove packet.arrival >= window.start
       now = window.earned_by(packet.arrival) else {
         self = state
         return done + k
@@ -275,27 +247,4 @@ fn NarrowBucket.admit_all(
 
   self = state
   done
-}
-
-// Returns a verdict for each packet, which is true if it conforms. The trace is policed in batches
-// of the sizes in `cuts`, and then one of the rest.
-pub fn police(contract: Contract, trace: Trace, cuts: [Size] = []) -> List<Bool> {
-  claim are_exact(result, contract, trace.packets)
-  claim never panics
-
-  packets = trace.packets[..]
-  spec start = Position { contract, whole: packets, index: 0 }
-  var bucket = Bucket(contract), verdicts = List.filled(packets.size, false), done: Size = 0
-  for batch in 0..cuts.size + 1 {
-    invariant done <= packets.size and verdicts.size == packets.size
-    invariant if batch > cuts.size { done == packets.size }
-    invariant start.has_verdicts(verdicts, done) and bucket.is_ready_for(start.skip(done))
-
-    end = if batch < cuts.size { min(done + cuts[batch], packets.size) } else { packets.size }
-    prove start.skip(done).leads_to(packets[done..end])
-    bucket.admit_all(packets[done..end], edit verdicts[done..end], proof_only(start.skip(done)))
-    done = end
-  }
-
-  verdicts
 }
