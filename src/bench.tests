@@ -1,10 +1,10 @@
-import ./comparison { Tally }
+import ./comparison
 
 test "cores that race give each load the plain version's tally" {
   contract = Contract { rate: 125_000_000, burst: 3000 }
   expected = Load.all.map(load => {
     whole = synthetic.plain_generate(contract, load, 50, 7)
-    Tally.of(whole, comparison.compare(contract, whole))
+    comparison.plain_tally(whole, comparison.compare(contract, whole))
   })
 
   simulate(only: [], () => {

@@ -1,5 +1,7 @@
 // Counts the two methods' verdicts, and finds where they differ.
-import masks
+import ./arrival_time { Schedule }
+import ./policer { Policer }
+import ./token_bucket { Bucket }
 import ./trace { Trace }
 import ./traffic { Packet }
 
@@ -10,53 +12,75 @@ pub data Verdicts { bucket: List<Bool>, schedule: List<Bool> } where bucket.size
 // the packets over, or in the compiler or the machine.
 pub data Disagreement { index: Int, packet: Packet, bucket_passes: Bool }
 
-// What the verdicts on a trace come to.
-pub data Tally {
-  packets: Int = 0,
-  bucket_passed: Int = 0,
-  schedule_passed: Int = 0,
-  disagreements: List<Disagreement> = [],
-}
-
-pub fn Tally.of(batch: Trace, verdicts: Verdicts) -> Tally {
+// The packets of a batch that got different verdicts, in order.
+pub fn find_disagreements(batch: Trace, verdicts: Verdicts) -> List<Disagreement> {
   require verdicts.bucket.size == batch.packets.size
 
-  passed = count_passes(verdicts.bucket)
-  var tally = Tally { packets: batch.packets.size, bucket_passed: passed, schedule_passed: passed }
-  if are_equal(verdicts.bucket, verdicts.schedule) { return tally }
+  spec differing = differences(verdicts, batch.packets.size)
 
-  tally.schedule_passed = count_passes(verdicts.schedule)
+  claim result.is_empty() == (verdicts.bucket == verdicts.schedule)
+  claim result.size == differing.size and every n, at in differing {
+    result[n].index == batch.start.index + at
+      and result[n].packet == batch.packets.get(at)
+      and result[n].bucket_passes == verdicts.bucket.get(at)
+  }
+
+  var found = List<Disagreement>()
+  if are_equal(verdicts.bucket, verdicts.schedule) { return found }
+
   for at, bucket_passes in verdicts.bucket {
     if bucket_passes != verdicts.schedule[at] {
       index = batch.start.index + at
-      tally.disagreements.push(Disagreement { index, packet: batch.packets[at], bucket_passes })
+      found.push(Disagreement { index, packet: batch.packets[at], bucket_passes })
     }
   }
 
-  tally
+  found
 }
 
-pub fn Tally.add(edit self, later: Tally) {
-  @packets += later.packets
-  @bucket_passed += later.bucket_passed
-  @schedule_passed += later.schedule_passed
-  @disagreements.extend(later.disagreements)
-}
-
-simd fn count_passes(verdicts: [Bool]) -> Int {
-  var count = 0, at: Size = 0
-  while at + 64 <= verdicts.size {
-    count += masks.bitmask_x64(k => verdicts[at + k]).count_ones()
-    at += 64
-  }
-
-  count + verdicts[at..].count(conforms => conforms)
+// Which of the first `count` packets got different verdicts.
+spec fn differences(verdicts: Verdicts, count: Int) -> List<Int> {
+  range_list(0, count).filter(at => verdicts.bucket.get(at) != verdicts.schedule.get(at))
 }
 
 simd fn are_equal(some_verdicts: [Bool], others: [Bool]) -> Bool {
   require some_verdicts.size == others.size
+  claim result == (some_verdicts == others)
 
   var differ = false
-  for at, verdict in some_verdicts { differ |= verdict != others[at] }
+  for at, verdict in some_verdicts {
+    invariant differ == any i in 0..at { some_verdicts[i] != others[i] }
+
+    differ |= verdict != others[at]
+  }
+
   not differ
+}
+
+// What the verdicts on a trace come to.
+pub data Tally {
+  packets: Int,
+  bucket_passed: Int,
+  schedule_passed: Int,
+  disagreements: List<Disagreement>,
+}
+
+pub fn Tally.of(
+  bucket: Policer<Bucket>,
+  schedule: Policer<Schedule>,
+  take disagreements: List<Disagreement>,
+) -> Tally {
+  require bucket.place == schedule.place
+
+  claim result.packets == bucket.run.packets.size and result.packets == schedule.run.packets.size
+  claim result.bucket_passed == bucket.run.verdicts.count(conforms => conforms)
+  claim result.schedule_passed == schedule.run.verdicts.count(conforms => conforms)
+  claim result.disagreements == old disagreements
+
+  Tally {
+    packets: bucket.place.index,
+    bucket_passed: bucket.passed,
+    schedule_passed: schedule.passed,
+    disagreements,
+  }
 }

@@ -1,6 +1,4 @@
-import ./arrival_time { Schedule }
-import ./policer { Method, Policer }
-import ./token_bucket { Bucket }
+import ./policer { Method }
 import ./trace { Place }
 import ./traffic { Contract }
 
@@ -13,6 +11,7 @@ fn police_in_batches<M: Method>(contract: Contract, whole: Trace, cuts: [Size]) 
     verdicts.append(policing.police(batch))
   }
 
+  expect policing.passed == verdicts.count(conforms => conforms)
   expect verdicts == policer.police_whole<M>(contract, whole)
   verdicts
 }
@@ -21,6 +20,16 @@ pub fn compare(contract: Contract, whole: Trace, cuts: [Size] = []) -> Verdicts 
   Verdicts {
     bucket: police_in_batches<Bucket>(contract, whole, cuts),
     schedule: police_in_batches<Schedule>(contract, whole, cuts),
+  }
+}
+
+// The plain version of what the rig counts as the batches go by.
+pub fn plain_tally(whole: Trace, verdicts: Verdicts) -> Tally {
+  Tally {
+    packets: whole.packets.size,
+    bucket_passed: verdicts.bucket.count(conforms => conforms),
+    schedule_passed: verdicts.schedule.count(conforms => conforms),
+    disagreements: find_disagreements(whole, verdicts),
   }
 }
 
@@ -72,21 +81,27 @@ test "every disagreement is found" {
   verdicts = Verdicts { bucket: [true, true, false, false], schedule: [false, true, false, true] }
   var batch = trace_of(List.filled_by(4, i => Packet { size: u64(i), arrival: 0 }))
   expect batch.move_to(Place { index: 100 })
-  expect Tally.of(batch, verdicts).disagreements.map(found => found.index) == [100, 103]
+  expect find_disagreements(batch, verdicts).map(found => found.index) == [100, 103]
 }
 
-test "a tally counts each method's passes" (pairs: List<(Bool, Bool)>, copies: u8) {
-  all = List.filled(copies % 20, pairs).flatten()
-  verdicts = Verdicts { bucket: all.map(pair => pair.0), schedule: all.map(pair => pair.1) }
-  var tally = Tally {}
+// With no rate, a burst of 0 passes just the empty packets, and a huge one passes them all.
+test "a tally counts each method's passes" (are_empty: List<Bool>, copies: u8) {
+  all = List.filled(copies % 20, are_empty).flatten()
+  var bucket = Policer<Bucket>(Contract { rate: 0, burst: 0 })
+  var schedule = Policer<Schedule>(Contract { rate: 0, burst: 1 << 40 })
+  var batch = trace_of(all.map(is_empty => Packet { size: u64(Int(not is_empty)), arrival: 0 }))
+  var found = List<Disagreement>()
   for _ in 0..2 {
-    tally.add(Tally.of(trace_of(all.map(_ => Packet { size: 1, arrival: 0 })), verdicts))
+    expect batch.move_to(bucket.place)
+    verdicts = Verdicts { bucket: bucket.police(batch), schedule: schedule.police(batch) }
+    found.extend(find_disagreements(batch, verdicts))
   }
 
+  tally = Tally.of(bucket, schedule, found)
   expect tally.packets == 2 * all.size
-  expect tally.bucket_passed == 2 * all.count(pair => pair.0)
-  expect tally.schedule_passed == 2 * all.count(pair => pair.1)
-  expect tally.disagreements.size == 2 * all.count(pair => pair.0 != pair.1)
+  expect tally.bucket_passed == 2 * all.count(is_empty => is_empty)
+  expect tally.schedule_passed == 2 * all.size
+  expect tally.disagreements.size == 2 * all.count(is_empty => not is_empty)
 }
 
 // The plain model keeps every packet that passed, and divides where the real code multiplies. It

@@ -1,5 +1,6 @@
 // Takes one method through a trace, a batch at a time. Every verdict that's reported comes from
 // here, so this is where rules 1 to 3 in NOTES.md are claimed.
+import masks
 import ./arrival_time { Schedule }
 import ./conformance { time_at }
 import ./envelope { Run }
@@ -35,12 +36,14 @@ pub trait Method: Copy + Owned {
 pub type Policer<M: Method> {
   method: M,
   pub readonly place: Place,
+  pub readonly passed: Int,
   pub readonly watch: Stopwatch,
   pub readonly run: ProofOnly<Run>,
 }
   claim @run.is_exact()
   claim @run.invents_no_credit()
   claim @run.loses_no_credit()
+  claim @passed == @run.verdicts.count(conforms => conforms)
   claim @method.has_policed(@run)
   claim @place.index == @run.packets.size and @place.time == time_at(@run.packets, @place.index)
 
@@ -50,6 +53,7 @@ pub fn Policer.new(contract: Contract) -> Policer<M> {
   Policer {
     method: M.new(contract),
     place: Place {},
+    passed: 0,
     watch: Stopwatch(),
     run: proof_only(Run.start(contract)),
   }
@@ -88,7 +92,24 @@ pub fn Policer.police(edit self, batch: Trace) -> List<Bool> {
 
   proof envelope.exact_verdicts_keep_the_contract(earlier.then(packets, verdicts))
   (@place, @run) = (batch.end(), proof_only(earlier.then(packets, verdicts)))
+  @passed += count_passes(verdicts)
   verdicts
+}
+
+simd fn count_passes(verdicts: [Bool]) -> Int {
+  claim result == verdicts.count(conforms => conforms)
+
+  var count = 0, at: Size = 0
+  while at + 64 <= verdicts.size {
+    invariant at <= verdicts.size and count == verdicts[..at].count(conforms => conforms)
+
+    passes = masks.bitmask_x64(k => verdicts[at + k])
+    prove passes.count_ones() == verdicts[at..at + 64].count(conforms => conforms)
+    count += passes.count_ones()
+    at += 64
+  }
+
+  count + verdicts[at..].count(conforms => conforms)
 }
 
 // Two methods that are given the same packets return the same verdicts, however those were cut into

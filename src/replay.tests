@@ -25,7 +25,7 @@ fn plain_answer() -> Answer {
     if not verdicts.bucket[index] { marked.push((index, packet)) }
   }
 
-  :policed(Tally.of(whole, verdicts), marked)
+  :policed(comparison.plain_tally(whole, verdicts), marked)
 }
 
 fn answer(sharing: Sharing) -> Answer {

@@ -9,7 +9,7 @@ test "each disagreement is reported with its packet" {
   }
 
   verdicts = Verdicts { bucket: [true, true, false], schedule: [false, true, true] }
-  expect summary(Tally.of(replayed, verdicts)) == """
+  expect summary(comparison.plain_tally(replayed, verdicts)) == """
     packets:           3
     token bucket:      2 passed, 1 marked
     arrival-time test: 2 passed, 1 marked

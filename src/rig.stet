@@ -2,7 +2,7 @@
 // trace has a lane in three relays. So while one core has its bucket, another can have its
 // schedule.
 import ./arrival_time { Schedule }
-import ./comparison { Tally, Verdicts }
+import ./comparison { Disagreement, Tally, Verdicts }
 import ./policer { Policer }
 import ./relay { Relay }
 import ./stopwatch { Speeds }
@@ -15,7 +15,7 @@ pub locked port Schedules = Relay<Policer<Schedule>>
 pub locked port Records = Relay<Record>
 
 // `short` has the whole trace, until that has more than `max_kept` packets.
-pub type Record { tally: Tally, short: Trace?, max_kept: Size }
+pub type Record { disagreements: List<Disagreement>, short: Trace?, max_kept: Size }
 
 pub fn buckets(traces: Size, contract: Contract) -> Relay<Policer<Bucket>> {
   relay.new(traces, () => Policer<Bucket>(contract))
@@ -27,7 +27,7 @@ pub fn schedules(traces: Size, contract: Contract) -> Relay<Policer<Schedule>> {
 
 // A trace of up to `max_kept` packets is kept, to be timed by repeating it.
 pub fn records(traces: Size, max_kept: Size) -> Relay<Record> {
-  relay.new(traces, () => Record { tally: Tally {}, short: Trace(), max_kept })
+  relay.new(traces, () => Record { disagreements: [], short: Trace(), max_kept })
 }
 
 // Polices batch `number` of a trace, after those before it.
@@ -49,14 +49,16 @@ pub fn police(lane: Size, number: Int, batch: Trace) -> Verdicts {
   bucket = relay.in_turn(Buckets, lane, number, (edit policer) => policer.police(batch))
   schedule = relay.in_turn(Schedules, lane, number, (edit policer) => policer.police(batch))
   verdicts = Verdicts { bucket, schedule }
-  tally = Tally.of(batch, verdicts)
-  relay.in_turn(Records, lane, number, (edit record) => record.add(batch, tally))
+  found = comparison.find_disagreements(batch, verdicts)
+  relay.in_turn(Records, lane, number, (edit record) => record.add(batch, found))
   verdicts
 }
 
-fn Record.add(edit self, batch: Trace, tally: Tally) {
-  @tally.add(tally)
-  if @tally.packets > @max_kept { @short = none }
+fn Record.add(edit self, batch: Trace, found: [Disagreement]) {
+  claim @disagreements == old @disagreements + found
+
+  @disagreements.extend(found)
+  if batch.end().index > @max_kept { @short = none }
   if edit @short is some(short) {
     for packet in batch.packets {
       short.add(packet) catch _ { panic("batches come in order") }
@@ -69,13 +71,14 @@ pub data Outcome { tally: Tally, speeds: Speeds? }
 
 // Call this after a trace's last batch.
 pub fn finish(lane: Size, contract: Contract) -> Outcome {
-  Record { tally, short, .. } = relay.finish(Records, lane)
+  Record { disagreements, short, .. } = relay.finish(Records, lane)
+  (bucket, schedule) = (relay.finish(Buckets, lane), relay.finish(Schedules, lane))
+  tally = Tally.of(bucket, schedule, disagreements)
   if tally.packets == 0 { return Outcome { tally, speeds: none } }
 
   speeds = match short {
     some(whole) => stopwatch.time_repeatedly(contract, whole)
-    none =>
-      stopwatch.compare(relay.finish(Buckets, lane).watch, relay.finish(Schedules, lane).watch)
+    none => stopwatch.compare(bucket.watch, schedule.watch)
   }
 
   Outcome { tally, speeds }
