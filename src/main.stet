@@ -8,6 +8,7 @@ import ./marks { Marks }
 import ./relay
 import ./replay { Replayed }
 import ./report
+import ./rig { Outcome }
 import ./synthetic { Load }
 import ./trace_file { BadLine }
 import ./traffic { Contract, Rate }
@@ -48,25 +49,36 @@ fn print_marked(marked: [Marks]) {
   )
 }
 
-// Returns whether the methods agreed on every packet.
-fn run_replay(options: Replay) -> Bool {
-  contract = Contract { rate: options.rate, burst: options.burst }
-  Replayed { outcome, marked } =
-    replay.run(options.file?.path(), replay.Request { contract, list_marked: options.list_marked })
-  print_marked(marked)
-  io.with_stdout(add => {
-    add(report.summary(outcome.tally))
-    if outcome.speeds is some(speeds) { add(report.times(speeds)) }
-  })
-
-  outcome.tally.disagreements.is_empty()
+// 1 if the methods disagreed on any packet of any trace, and otherwise 0.
+spec fn is_exit_code_for(code: u8, outcomes: [Outcome]) -> Bool {
+  code == if every outcome in outcomes { outcome.tally.disagreements.size == 0 } { 0 } else { 1 }
 }
 
-// Returns whether the methods agreed on every packet.
-fn run_bench(options: Bench) -> Bool {
-  contract = Contract { rate: options.rate, burst: options.burst }
+fn exit_code(outcomes: [Outcome]) -> u8 {
+  claim is_exit_code_for(result, outcomes)
+
+  if outcomes.all(outcome => outcome.tally.disagreements.is_empty()) { 0 } else { 1 }
+}
+
+// Returns the exit code.
+fn report_replay(replayed: Replayed) -> u8 {
+  claim if succeeds { is_exit_code_for(result, [replayed.outcome]) }
+
+  print_marked(replayed.marked)
+  io.with_stdout(add => {
+    add(report.summary(replayed.outcome.tally))
+    if replayed.outcome.speeds is some(speeds) { add(report.times(speeds)) }
+  })
+
+  exit_code([replayed.outcome])
+}
+
+// Returns the exit code.
+fn report_bench(contract: Contract, packets: Int, outcomes: [Outcome]) -> u8 {
+  claim if succeeds { is_exit_code_for(result, outcomes) }
+
   var rows = List<report.Row>(), disagreements = ""
-  for lane, outcome in bench.run(contract, options.packets, options.seed) {
+  for lane, outcome in outcomes {
     load = Load.all[lane]
     for line in report.disagreements(outcome.tally).lines() {
       disagreements.add("{load.name}: {line}\n")
@@ -77,27 +89,38 @@ fn run_bench(options: Bench) -> Bool {
   }
 
   io.with_stdout(add => {
-    add(report.bench_heading(contract, options.packets))
+    add(report.bench_heading(contract, packets))
     add(report.load_table(rows))
     add(disagreements)
   })
 
-  disagreements.is_empty()
+  exit_code(outcomes)
 }
 
 fn main() -> u8 {
+  // Unless it ends in an error, the exit code says whether a disagreement was found.
+  claim result == 2 or every replay.run returned found { is_exit_code_for(result, [found.outcome]) }
+  claim result == 2 or every bench.run returned outcomes { is_exit_code_for(result, outcomes) }
+
+  // A trace that's refused gets no report.
+  claim if replay.run failed _ { result == 2 and report_replay never called }
+
   command = cli.read<Command>("policer") catch e { return cli.report(e) }
-  agreed = match command {
-    :replay(options) => run_replay(options)
-    :bench(options) => run_bench(options)
+  match command {
+    :replay(Replay { file, rate, burst, list_marked }) => {
+      request = replay.Request { contract: Contract { rate, burst }, list_marked }
+      report_replay(replay.run(file?.path(), request))
+    }
+    :bench(Bench { rate, burst, packets, seed }) => {
+      contract = Contract { rate, burst }
+      report_bench(contract, packets, bench.run(contract, packets, seed))
+    }
   } catch e {
-    return match e {
+    match e {
       BadLine(bad) => io.report(2, "policer: line {bad.number}: {bad.problem}")
       synthetic.Impossible(reason) => io.report(2, "policer: {reason.message}")
       relay.Abandoned(_) => panic("a core gives up only after another has failed")
       io.Error(error) => io.report(2, "policer: {error}")
     }
   }
-
-  if agreed { 0 } else { 1 }
 }

@@ -1,5 +1,8 @@
 // These tests run the real main on a simulated machine.
 import server/scenarios { CommandResult, run_command }
+import ./rig { Buckets, Records, Schedules }
+import ./trace { Trace }
+import ./traffic { Packet }
 
 const thirds = """
   # size arrival
@@ -161,4 +164,71 @@ test "a long trace carries its credit and its numbering from batch to batch" wit
       "line 140002: time goes backward at packet index 140000: 5 ns is before 1799300000004199970 ns"
     )
   })
+}
+
+// The real methods never disagree, so here the schedule may be given another burst size. The trace
+// is three batches, each of one packet.
+fn rigged_outcome(schedule_burst: u64) -> Outcome {
+  contract = Contract { rate: 0, burst: 2 }
+  with Buckets = rig.buckets(1, contract),
+      Schedules = rig.schedules(1, Contract { ..contract, burst: schedule_burst }),
+      Records = rig.records(1, 3) {
+    var batch = Trace()
+    for number in 0..3 {
+      batch.restart(batch.end())
+      batch.add(Packet { size: 1, arrival: u64(10 * number) })
+      _ = rig.police(0, number, batch)
+    }
+
+    rig.finish(0, contract)
+  }
+}
+
+// Runs one of main's reports as a command of its own.
+fn run_report(print: concurrent fn() -> u8, expected: CommandResult) {
+  scenarios.run(print, autostart: false, () => { expect run_command("") == expected })
+}
+
+test "replay reports a disagreement, and exits with 1" with scenarios {
+  run_report(
+    () => report_replay(Replayed { outcome: rigged_outcome(1), marked: [] }) catch _ { 2 },
+    CommandResult {
+      exit_code: 1,
+      stdout: """
+        packets:           3
+        token bucket:      2 passed, 1 marked
+        arrival-time test: 1 passed, 2 marked
+        disagreements:     1
+        disagreement on packet 1 (1 B at 10 ns): the token bucket passes it, and the arrival-time test marks it
+        token bucket:      0.00 ns per packet
+        arrival-time test: 0.00 ns per packet
+        faster:            too quick to measure
+
+        """,
+    },
+  )
+}
+
+test "so does bench, if just one trace has one" with scenarios {
+  run_report(
+    () => report_bench(Contract { rate: 0, burst: 2 }, 3, [
+      rigged_outcome(2),
+      rigged_outcome(3),
+      rigged_outcome(2),
+    ]) catch _ {
+      2
+    },
+    CommandResult {
+      exit_code: 1,
+      stdout: """
+        rate 0 B/s, burst 2 B, 3 packets a trace, times per packet
+        trace    load  marked  disagreements   bucket  arrival-time  faster
+        sparse     1%       1              0  0.00 ns       0.00 ns  too quick to measure
+        light     50%       1              1  0.00 ns       0.00 ns  too quick to measure
+        matched  100%       1              0  0.00 ns       0.00 ns  too quick to measure
+        light: disagreement on packet 2 (1 B at 20 ns): the token bucket marks it, and the arrival-time test passes it
+
+        """,
+    },
+  )
 }

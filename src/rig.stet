@@ -71,6 +71,8 @@ pub data Outcome { tally: Tally, speeds: Speeds? }
 
 // Call this after a trace's last batch.
 pub fn finish(lane: Size, contract: Contract) -> Outcome {
+  claim any Tally.of returned tally { tally == result.tally }
+
   Record { disagreements, short, .. } = relay.finish(Records, lane)
   (bucket, schedule) = (relay.finish(Buckets, lane), relay.finish(Schedules, lane))
   tally = Tally.of(bucket, schedule, disagreements)

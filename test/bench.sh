@@ -22,3 +22,9 @@ awk '
 cat out
 test "$(awk 'NR > 2 && $4 == 0 && $5 > 0 && $7 > 0 { printf "%s ", $3 }' out)" \
   = '0 1 235275 3658966 7488127 '
+
+# Output that's lost is an error, and isn't mistaken for a disagreement.
+code=0
+"$PROGRAM" bench --packets 1 > /dev/full 2> err || code=$?
+test "$code" = 2
+grep -q 'standard output' err
