@@ -10,12 +10,14 @@ import ./traffic { Contract }
 locked port Drawing = Relay<Source>
 locked port Spacing = Relay<Clocks>
 
-// Returns an outcome for each of `Load.all`. The usual batch fits in a core's cache.
+// Returns an outcome for each of `Load.all`. The usual batch fits in a core's cache. A trace of up
+// to `max_repeated` packets is timed by repeating it.
 pub fn run(
   contract: Contract,
   packets: Size,
   seed: Int,
   batch_size: Size = 1 << 13,
+  max_repeated: Size = stopwatch.max_short_trace,
 ) -> List<Outcome> {
   require batch_size > 0
 
@@ -23,7 +25,7 @@ pub fn run(
   traces = Load.all.size
   count = packets.ceil_div(batch_size)
   workers = relay.cores_for(count)
-  max_kept = if packets <= stopwatch.max_short_trace { packets } else { 0 }
+  max_kept = if packets <= max_repeated { packets } else { 0 }
   with Buckets = rig.buckets(traces, contract),
       Schedules = rig.schedules(traces, contract),
       Records = rig.records(traces, max_kept),
