@@ -61,6 +61,23 @@ test "a line may be far longer than a piece" {
   expect_the_plain_answer(text, each(50, 400))
 }
 
+test "a line that's too long to hold is read as a short one would be" {
+  (zeros, spaces) = ("0".repeat(15_000), " ".repeat(15_000))
+  line = each(
+    "#" + "x ".repeat(15_000),
+    spaces + spaces,
+    "{spaces}{zeros}2001{spaces}{zeros}6{spaces}",
+    "1500 {zeros}4",
+    "1500 6{zeros}",
+    "{zeros}x{zeros} 6",
+    "1500 6{spaces}7",
+    zeros + zeros,
+  )
+
+  text = each("", "\u{feff}", "1500 5\n") + line + each("", "\n1500 7\n1500 8")
+  expect_the_plain_answer(text, 5000)
+}
+
 test "generated files give the plain answer" (lines: u8, pieces: u8) {
   var text = "", time = 1_799_300_000_000_000_000
   for _ in 0..lines {

@@ -1,0 +1,33 @@
+// A line may be of any length, but little of a long one matters. So a reader that hasn't found its
+// end yet keeps a few bytes in place of all that it has read.
+
+// A third field is enough to refuse a line.
+const max_fields = 3
+
+// One zero and 21 more bytes can't be a u64.
+const max_field_size = 22
+
+// There's a space before each field, and there may be one after the last.
+pub const max_size = max_fields * (1 + max_field_size) + 1
+
+const zero = ascii_set("0")
+
+// Returns a stand-in for the start of a line. However the line goes on, it has the same packet or
+// the same problem.
+pub fn shorten(start: [u8]) -> List<u8> {
+  claim result.size <= max_size
+
+  var short = List<u8>()
+  for count, field in start.words() {
+    invariant count <= max_fields and short.size <= count * (1 + max_field_size)
+
+    if count == max_fields { break }
+
+    // A zero is kept, or "0#" would turn into a comment.
+    short.push(' ')
+    short.extend(field[max(field.skip(0, zero) - 1, 0)..].first_items(max_field_size))
+  }
+
+  if start.last() is some(byte) and byte.is_space() { short.push(' ') }
+  short
+}

@@ -1,0 +1,32 @@
+import sim
+import ./trace { Trace }
+import ./trace_file { BadLine }
+import ./traffic { Packet }
+
+fn meaning(line: [u8]) -> (List<Packet>, BadLine?) {
+  var recorded = Trace()
+  _ = trace_file.add_lines(edit recorded, line, 0) catch bad { return ([], bad) }
+  (recorded.packets, none)
+}
+
+fn expect_the_same_meaning(line: [u8]) {
+  for cut in 0..=line.size {
+    expect meaning(concat([shorten(line[..cut]), line[cut..]])) == meaning(line)
+  }
+}
+
+test "a line means the same wherever its start is shortened" {
+  size = each("0", "0064", "0#", "#", "x", "0".repeat(30) + "18446744073709551615", "1".repeat(30))
+  arrival = each("", "9", "18446744073709551616", "0100000000000000000000", "0".repeat(30) + "x")
+  expect_the_same_meaning(each("", " \t") + size + "  " + arrival + each("", " \r", " 1 2 3"))
+}
+
+test "so does a generated one" (runs: u8) {
+  var line = List<u8>()
+  for _ in 0..runs % 8 {
+    byte = sim.one_of([u8('0'), '0', '1', '9', ' ', ' ', '\t', '\r', 0x0b, 0x0c, '#', 0xff])
+    line.grow_by(sim.one_of([1, 1, 2, 19, 20, 21, 22, 23]), byte)
+  }
+
+  expect_the_same_meaning(line)
+}
