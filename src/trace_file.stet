@@ -3,16 +3,20 @@
 // skipped.
 import ./line_shape { Shape }
 import ./trace { Trace, WentBackward }
+import ./trace_format { meaning }
 import ./traffic { Packet }
 
-pub type Problem = not_two_fields | bad_size | bad_arrival | went_backward(WentBackward)
+// What can be wrong with a line by itself.
+pub type Flaw = not_two_fields | bad_size | bad_arrival
+
+pub type Problem = flawed(Flaw) | went_backward(WentBackward)
 
 Problem is Shown {
   fn text(self) -> LogLine {
     match self {
-      :not_two_fields => "expected a size in bytes and an arrival time in nanoseconds"
-      :bad_size => "the size isn't a whole number from 0 to {u64.max_value()}"
-      :bad_arrival => "the arrival time isn't a whole number from 0 to {u64.max_value()}"
+      :flawed(:not_two_fields) => "expected a size in bytes and an arrival time in nanoseconds"
+      :flawed(:bad_size) => "the size isn't a whole number from 0 to {u64.max_value()}"
+      :flawed(:bad_arrival) => "the arrival time isn't a whole number from 0 to {u64.max_value()}"
       :went_backward(backward) => "{backward}"
     }
   }
@@ -65,21 +69,31 @@ fn add_blocks(edit recorded: Trace, shape: Shape, text: [u8], start: Size) -> Si
 fn add_line(edit recorded: Trace, line: [u8]) -> Packet? {
   claim never panics
 
-  packet = try parse_line(line)
+  packet = try (parse_line(line) catch flaw { fail Problem.flawed(flaw) })
   recorded.add(packet) catch backward { fail Problem.went_backward(backward) }
   packet
 }
 
 fn parse_line(line: [u8]) -> Packet? {
+  claim match meaning(line) {
+    :skipped => succeeds and result is none
+    :packet(packet) => succeeds and result == packet
+    :flawed(flaw) => fails found and found == flaw
+  } by {
+    unfold meaning(line)
+  }
+
+  claim never panics
+
   var fields = line.words()
   size = try fields.next()
   if size.starts_with("#") { return none }
 
-  arrival = fields.next() else fail Problem.not_two_fields
-  if fields.next() is not none { fail Problem.not_two_fields }
+  arrival = fields.next() else fail Flaw.not_two_fields
+  if fields.next() is not none { fail Flaw.not_two_fields }
 
   Packet {
-    size: size.to_u64() else fail Problem.bad_size,
-    arrival: arrival.to_u64() else fail Problem.bad_arrival,
+    size: size.to_u64() else fail Flaw.bad_size,
+    arrival: arrival.to_u64() else fail Flaw.bad_arrival,
   }
 }

@@ -1,0 +1,27 @@
+// What a recorded trace's text means, a line at a time. Nothing here is built into the program. The
+// readers are proved to follow it.
+import ./trace_file { Flaw }
+import ./traffic { Packet }
+
+pub spec type Line = skipped | packet(Packet) | flawed(Flaw)
+
+pub spec fn meaning(line: [u8]) -> Line {
+  opaque
+
+  fields = line.word_list()
+  if fields.size == 0 or fields[0].first() == '#' { return :skipped }
+  if fields.size != 2 { return :flawed(:not_two_fields) }
+
+  size = number_in(fields[0]) else return :flawed(:bad_size)
+  arrival = number_in(fields[1]) else return :flawed(:bad_arrival)
+  :packet(Packet { size, arrival })
+}
+
+pub spec fn number_in(field: [u8]) -> u64? {
+  value = value_of_digits(field, 10)
+  if field.size > 0 and are_digits(field) and value < 1 << 64 { u64(value) } else { none }
+}
+
+pub spec fn are_digits(bytes: [u8]) -> Bool {
+  every byte in bytes { '0' <= byte <= '9' }
+}
