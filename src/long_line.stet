@@ -1,5 +1,9 @@
 // A line may be of any length, but little of a long one matters. So a reader that hasn't found its
 // end yet keeps a few bytes in place of all that it has read.
+part proofs/long_line
+
+import ./proofs/words
+import ./trace_format { are_digits, meaning, number_in }
 
 // A third field is enough to refuse a line.
 const max_fields = 3
@@ -16,18 +20,32 @@ const zero = ascii_set("0")
 // the same problem.
 pub fn shorten(start: [u8]) -> List<u8> {
   claim result.size <= max_size
+  claim every rest: List<u8> { meaning(result + rest) == meaning(start + rest) }
+
+  spec fields = start.word_list()
+  proof words.words_are_words(start)
 
   var short = List<u8>()
   for count, field in start.words() {
     invariant count <= max_fields and short.size <= count * (1 + max_field_size)
+    invariant has_fields(short, fields, count) and _rest.remaining() == fields[count..]
+    invariant words.ends_in_word(short) == (count > 0)
 
     if count == max_fields { break }
 
     // A zero is kept, or "0#" would turn into a comment.
+    proof add_field(short, fields, count)
     short.push(' ')
     short.extend(field[max(field.skip(0, zero) - 1, 0)..].first_items(max_field_size))
   }
 
+  proof words.words_join(short, [' '])
   if start.last() is some(byte) and byte.is_space() { short.push(' ') }
+  prove has_fields(short, fields, min(fields.size, max_fields))
+  prove words.ends_in_word(short) == words.ends_in_word(start)
+  prove every rest: List<u8> { meaning(short + rest) == meaning(start + rest) } by {
+    line_means_the_same(start, short, rest)
+  }
+
   short
 }

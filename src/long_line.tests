@@ -3,7 +3,7 @@ import ./trace { Trace }
 import ./trace_file { BadLine }
 import ./traffic { Packet }
 
-fn meaning(line: [u8]) -> (List<Packet>, BadLine?) {
+fn read_line(line: [u8]) -> (List<Packet>, BadLine?) {
   var recorded = Trace()
   _ = trace_file.add_lines(edit recorded, line, 0) catch bad { return ([], bad) }
   (recorded.packets, none)
@@ -11,7 +11,7 @@ fn meaning(line: [u8]) -> (List<Packet>, BadLine?) {
 
 fn expect_the_same_meaning(line: [u8]) {
   for cut in 0..=line.size {
-    expect meaning(concat([shorten(line[..cut]), line[cut..]])) == meaning(line)
+    expect read_line(concat([shorten(line[..cut]), line[cut..]])) == read_line(line)
   }
 }
 
