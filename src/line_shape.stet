@@ -1,7 +1,10 @@
 // Reads a block of lines that look alike, with vector instructions. Times only go forward, so a
 // line nearly always differs from the last only in its size and in its time's last 16 digits. This
 // module never refuses a line. It declines the block, and leaves that to trace_file.stet.
+part proofs/line_starts
+
 import masks
+import ./trace_format { line_end }
 
 // The most lines in a block.
 pub const block_size = 128
@@ -60,6 +63,8 @@ pub fn Shape.of(line: [u8], arrival: u64) -> Shape? {
 // Reads the lines from `start` into the block, and returns where the next line starts. Returns none
 // if any of them has another shape, or if there are too few.
 pub simd fn Shape.read_block(self, text: [u8], start: Size, edit block: Block) -> Size? {
+  require start <= text.size
+
   if start < tail_size { return none }
 
   var starts = [start; max_starts]
@@ -104,14 +109,44 @@ const max_starts = block_size + 72
 // Writes where each line after the first starts, and returns how many lines make a block, which is
 // a multiple of 8. It stays eight bytes clear of the end of the text.
 inline fn find_line_starts(text: [u8], start: Size, edit starts: [Size; max_starts]) -> Int {
+  proved require starts[0] == start and start <= text.size
+  claim starts[0] == start and are_line_starts(text, starts, result)
+  claim result <= block_size and result % 8 == 0
+  claim never panics
+
   var found: Size = 0, at = start
   while found < block_size and at + 64 + 8 <= text.size {
+    invariant starts[0] == start and has_found(text, starts, found, at)
+
     var newlines = masks.bitmask_x64(k => text[at + k] == '\n')
     total = found + newlines.count_ones()
+    spec var written = found
+    spec var passed = 0
 
     // Writing a few too many is quicker than a branch for each line.
     loop {
+      invariant starts[0] == start and has_found(text, starts, written, at + passed)
+      invariant marks_newlines(newlines, text, at, passed)
+      invariant written == found and written + newlines.count_ones() == total
+
       for k in 0..3 {
+        invariant starts[0] == start and has_found(text, starts, written, at + passed)
+        invariant marks_newlines(newlines, text, at, passed)
+        invariant written + newlines.count_ones() == total
+        invariant written == found + k or (written < found + k and newlines == 0)
+
+        spec lowest = newlines.trailing_zeros()
+        proof lowest_bit(newlines)
+        proof if newlines != 0 {
+          prove every i in at + passed..at + lowest {
+            not has_bit(newlines, i - at) and text[i] != '\n'
+          }
+
+          line_ends_at(text, starts[written], at + lowest)
+        }
+
+        spec passed = if newlines == 0 { passed } else { lowest + 1 }
+        spec written += Int(newlines != 0)
         starts[1 + found + k] = at + 1 + newlines.trailing_zeros()
         newlines &= newlines -% 1
       }
@@ -120,6 +155,7 @@ inline fn find_line_starts(text: [u8], start: Size, edit starts: [Size; max_star
       found += 3
     }
 
+    prove every i in at + passed..at + 64 { not has_bit(newlines, i - at) and text[i] != '\n' }
     (found, at) = (total, at + 64)
   }
 

@@ -25,3 +25,22 @@ pub spec fn number_in(field: [u8]) -> u64? {
 pub spec fn are_digits(bytes: [u8]) -> Bool {
   every byte in bytes { '0' <= byte <= '9' }
 }
+
+// Where line `index` starts, counting from 0. A line ends after an LF, or with the text.
+pub spec fn line_start(text: [u8], index: Int) -> Int {
+  claim 0 <= result <= text.size
+
+  if index <= 0 { 0 } else { line_end(text, line_start(text, index - 1)) }
+}
+
+pub spec fn line_end(text: [u8], start: Int) -> Int {
+  require 0 <= start <= text.size
+  claim start <= result <= text.size
+
+  min(start + text[start..].find_or_end('\n') + 1, text.size)
+}
+
+pub spec fn line_at(text: [u8], index: Int) -> Line {
+  start = line_start(text, index)
+  meaning(text[start..line_end(text, start)])
+}
