@@ -1,10 +1,10 @@
 // Reads a block of lines that look alike, with vector instructions. Times only go forward, so a
 // line nearly always differs from the last only in its size and in its time's last 16 digits. This
 // module never refuses a line. It declines the block, and leaves that to trace_file.stet.
-part proofs/line_starts
+part proofs/line_starts, proofs/line_numbers
 
 import masks
-import ./trace_format { line_end }
+import ./trace_format { are_digits, line_end }
 
 // The most lines in a block.
 pub const block_size = 128
@@ -171,6 +171,15 @@ inline fn eight_sizes(
   edit misfits: [u64; 8],
 ) -> [u32; 8] {
   require openings.size == 8, starts.size == 9
+  proved require 1 <= tail_length <= tail_size
+  claim every k in 0..8 {
+    if misfits[k] == 0 {
+      (old misfits)[k] == 0
+        and opens_with(openings[k], starts[k + 1] - starts[k] - tail_length, result[k])
+    }
+  }
+
+  claim never panics
 
   // `spare` is how many of the eight bytes follow the size. Shifting them out puts zeros in front.
   var spare = [u64(0); 8], words = [u64(0); 8], values = [u8(0); 64]
@@ -184,6 +193,23 @@ inline fn eight_sizes(
 
   for k in 0..8 { misfits[k] |= (spare[k] >> 3) | bytes_over_nine(words[k]) }
   for k in 0..64 { values[k] = u8.wrap(words[k / 8] >> (8 * (k % 8))) }
+  prove every k in 0..8 {
+    if misfits[k] == 0 {
+      spare[k] < 8
+        and spare[k] == 8 + tail_length + starts[k] - starts[k + 1]
+        and bytes_over_nine(words[k]) == 0
+    }
+  }
+
+  prove every k in 0..8 {
+    if misfits[k] == 0 {
+      are_digit_values(values, 8 * k, 8)
+        and opens_with(openings[k], 8 - spare[k], worth(values, 8 * k, 8))
+    }
+  } by {
+    size_is_read(values, 8 * k, openings[k], spare[k])
+  }
+
   convert(values)
 }
 
@@ -196,11 +222,23 @@ inline fn bytes_over_nine(word: u64) -> u64 {
 
 inline fn four_times(values: [u8], earliest: Earliest) -> [u64; 4] {
   require values.size == 64
+  claim every k in 0..4 {
+    if are_digit_values(values, 16 * k, 16) { result[k] == earliest + worth(values, 16 * k, 16) }
+  }
+
+  claim never panics
 
   halves = convert(values)
   var times = [u64(0); 4]
   for k in 0..4 {
     times[k] = earliest + u64(halves[2 * k]) * 100_000_000 + u64(halves[2 * k + 1])
+  }
+
+  prove every k in 0..4 {
+    if are_digit_values(values, 16 * k, 16) { times[k] == earliest + worth(values, 16 * k, 16) }
+  } by {
+    worth_of_sixteen(values, 16 * k)
+    prove are_digit_values(values, 8 * (2 * k), 8) and are_digit_values(values, 8 * (2 * k + 1), 8)
   }
 
   times
@@ -210,6 +248,11 @@ inline fn four_times(values: [u8], earliest: Earliest) -> [u64; 4] {
 // block is declined.
 inline fn convert(values: [u8]) -> [u32; 8] {
   require values.size == 64
+  claim every k in 0..8 {
+    if are_digit_values(values, 8 * k, 8) { result[k] == worth(values, 8 * k, 8) }
+  }
+
+  claim never panics
 
   var pairs = [i16(0); 32], fours = [i32(0); 16], packed = [i16(0); 16], eights = [u32(0); 8]
   for k in 0..32 { pairs[k] = i16(values[2 * k]) * 10 + i16(values[2 * k + 1]) }
@@ -217,6 +260,12 @@ inline fn convert(values: [u8]) -> [u32; 8] {
   for k in 0..16 { packed[k] = i16.wrap(fours[k]) }
   for k in 0..8 {
     eights[k] = u32.wrap(i32(packed[2 * k]) * 10_000 + i32(packed[2 * k + 1]))
+  }
+
+  prove every k in 0..8 {
+    if are_digit_values(values, 8 * k, 8) { eights[k] == worth(values, 8 * k, 8) }
+  } by {
+    worth_of_eight(values, 8 * k)
   }
 
   eights
