@@ -1,10 +1,12 @@
 // Reads a block of lines that look alike, with vector instructions. Times only go forward, so a
 // line nearly always differs from the last only in its size and in its time's last 16 digits. This
 // module never refuses a line. It declines the block, and leaves that to trace_file.stet.
-part proofs/line_starts, proofs/line_numbers
+part proofs/line_starts, proofs/line_numbers, proofs/line_tails, proofs/line_blocks
 
 import masks
-import ./trace_format { are_digits, line_end }
+import ./proofs/words
+import ./trace_format { are_digits, line_at, line_end, line_start, meaning }
+import ./traffic { Packet }
 
 // The most lines in a block.
 pub const block_size = 128
@@ -16,12 +18,20 @@ pub data Block {
   arrivals: [u64; block_size] = [0; block_size],
 }
 
+// Whether the block has the packets on the text's lines from line `first`.
+pub spec fn Block.has_lines(self, text: [u8], first: Int) -> Bool {
+  every n in 0..@count {
+    line_at(text, first + n) == :packet(Packet { size: @sizes[n], arrival: @arrivals[n] })
+  }
+}
+
 const tail_size = 32
 
 // A line is a size of one to eight digits, and then a tail of `length` bytes. Each of the 32 bytes
 // that end with the tail differs from `template` by at most `leeway`, by exclusive or. The time's
 // last 16 digits start `digits_from` bytes before the end, where `digit_mask` picks their values,
-// and `earliest` is what any digits before those are worth.
+// and `earliest` is what any digits before those are worth. The time starts at `time_from` in the
+// template.
 pub type Shape {
   length: Int where 1 <= it <= tail_size,
   template: [u8; tail_size],
@@ -29,7 +39,9 @@ pub type Shape {
   digits_from: Int where 16 <= it <= tail_size,
   digit_mask: [u8; 16],
   earliest: Earliest,
+  time_from: ProofOnly<Int>,
 }
+  claim @is_sound()
 
 const ten_to_the_16: u64 = 10_000_000_000_000_000
 const digits = ascii_set("0123456789")
@@ -39,15 +51,37 @@ type Earliest = u64 where it <= 1800 * ten_to_the_16
 
 // The shape of a valid line with this arrival time, if it has one. `line` includes its LF.
 pub fn Shape.of(line: [u8], arrival: u64) -> Shape? {
+  proved require meaning(line) is :packet(packet) and packet.arrival == arrival
+  claim never panics
+
   tail = line[line.skip(0, digits)..]
   ending = tail.size - tail.trim_end().size
   earliest = try Earliest.of(arrival.round_down(ten_to_the_16))
   if tail.size == line.size or tail.size > tail_size or not tail.ends_with("\n") { return none }
   if ending > 16 { return none }
 
+  spec first = tail.word_start(0)
+  spec stop = tail.size - ending
+  spec middle = max(first, stop - 16)
+  spec offset = tail_size - tail.size
+  proof line_has_a_tail(line, arrival)
+  proof time_splits(tail, first, stop)
+
   var template = [u8(0); tail_size], leeway = [u8(255); tail_size], digit_mask = [u8(0); 16]
   digits_from = ending + 16
   for at, byte in tail {
+    invariant every i in offset..offset + at {
+      if middle <= i - offset < stop {
+        template[i] == '0' and leeway[i] == 9
+      } else {
+        template[i] == tail[i - offset] and leeway[i] == 0
+      }
+    }
+
+    invariant every k in 0..16 {
+      digit_mask[k] == if first <= stop - 16 + k < at { 0x0f } else { 0 }
+    }
+
     from_end = tail.size - at
     if byte.is_digit() and from_end <= digits_from {
       (template[tail_size - from_end], leeway[tail_size - from_end]) = ('0', 9)
@@ -57,13 +91,36 @@ pub fn Shape.of(line: [u8], arrival: u64) -> Shape? {
     }
   }
 
-  Shape { length: tail.size, template, leeway, digits_from, digit_mask, earliest }
+  prove template[offset + first..offset + middle] == tail[first..middle]
+  prove earliest == value_of_digits(tail[first..middle], 10) * ten_to_the_16
+  Shape {
+    length: tail.size,
+    template,
+    leeway,
+    digits_from,
+    digit_mask,
+    earliest,
+    time_from: proof_only(offset + first),
+  }
 }
 
 // Reads the lines from `start` into the block, and returns where the next line starts. Returns none
-// if any of them has another shape, or if there are too few.
-pub simd fn Shape.read_block(self, text: [u8], start: Size, edit block: Block) -> Size? {
-  require start <= text.size
+// if any of them has another shape, or if there are too few. `index` counts the lines before them.
+pub simd fn Shape.read_block(
+  self,
+  text: [u8],
+  start: Size,
+  edit block: Block,
+  index: ProofOnly<Size>,
+) -> Size? {
+  proved require start == line_start(text, index)
+  claim if result is some(end) {
+    block.has_lines(text, index)
+      and start < end < text.size
+      and end == line_start(text, index + block.count)
+  }
+
+  claim never panics
 
   if start < tail_size { return none }
 
@@ -71,11 +128,17 @@ pub simd fn Shape.read_block(self, text: [u8], start: Size, edit block: Block) -
   count = find_line_starts(text, start, edit starts)
   if count == 0 { return none }
 
+  prove every line in 0..count + 1 {
+    starts[line] >= start + line and starts[line] == line_start(text, index + line)
+  }
+
   // Each line's first 8 bytes and last 16 digits are put side by side, for vectors to work on.
   var openings = [u64(0); block_size], times = [u8(0); 16 * block_size]
   var furthest = [u8(0); tail_size]
   (template, digit_mask) = (@template, @digit_mask)
   for line in 0..count {
+    invariant @has_gathered(text, starts, line, openings, times, furthest)
+
     tail = text[starts[line + 1] - tail_size..starts[line + 1]]
     for k in 0..tail_size { furthest[k] = max(furthest[k], tail[k] ^ template[k]) }
 
@@ -87,10 +150,22 @@ pub simd fn Shape.read_block(self, text: [u8], start: Size, edit block: Block) -
 
   var misfits = [u64(0); 8]
   (length, earliest) = (@length, @earliest)
-  for first in 0..count by 8 {
+  for eighth in 0..count / 8 {
+    invariant if every misfit in misfits { misfit == 0 } {
+      every line in 0..8 * eighth {
+        opens_with(openings[line], starts[line + 1] - starts[line] - length, block.sizes[line])
+      }
+    }
+
+    invariant has_times(block.arrivals, 8 * eighth, times, earliest)
+
+    first = 8 * eighth
     sizes = eight_sizes(openings[first..][..8], starts[first..][..9], length, edit misfits)
     for k in 0..8 { block.sizes[first + k] = sizes[k] }
     for half in 0..2 {
+      invariant has_times(block.arrivals, first + 4 * half, times, earliest)
+
+      proof four_times_are_a_slice(times, first + 4 * half)
       arrivals = four_times(times[16 * first + 64 * half..][..64], earliest)
       for k in 0..4 { block.arrivals[first + 4 * half + k] = arrivals[k] }
     }
@@ -98,6 +173,17 @@ pub simd fn Shape.read_block(self, text: [u8], start: Size, edit block: Block) -
 
   if misfits.any(misfit => misfit != 0) { return none }
   if masks.bitmask_x32(k => furthest[k] > @leeway[k]) != 0 { return none }
+
+  prove every k in 0..tail_size { furthest[k] <= @leeway[k] }
+  prove every line in 0..count {
+    line_at(text, index + line)
+      == :packet(Packet { size: block.sizes[line], arrival: block.arrivals[line] })
+  } by {
+    @line_is_read(text, starts[line], starts[line + 1], times, line, Packet {
+      size: block.sizes[line],
+      arrival: block.arrivals[line],
+    })
+  }
 
   block.count = count
   starts[count]

@@ -3,7 +3,7 @@
 // skipped.
 import ./line_shape { Shape }
 import ./trace { Trace, WentBackward }
-import ./trace_format { meaning }
+import ./trace_format { line_start, meaning }
 import ./traffic { Packet }
 
 // What can be wrong with a line by itself.
@@ -31,6 +31,8 @@ pub data BadLine { number: Int, problem: Problem }
 pub fn add_lines(edit recorded: Trace, text: [u8], lines_before: Int) -> Int {
   var at: Size = 0, number = lines_before, next_try = lines_before + lines_before_first_block
   while at < text.size {
+    invariant number >= lines_before and at == line_start(text, number - lines_before)
+
     line = text[at..min(at + text[at..].find_or_end('\n') + 1, text.size)]
     at += line.size
     number += 1
@@ -40,7 +42,7 @@ pub fn add_lines(edit recorded: Trace, text: [u8], lines_before: Int) -> Int {
     packet = added else continue
     if Shape.of(line, packet.arrival) is some(shape) {
       had = recorded.packets.size
-      at = add_blocks(edit recorded, shape, text, at)
+      at = add_blocks(edit recorded, shape, text, at, proof_only(number - lines_before))
       number += recorded.packets.size - had
     }
 
@@ -55,9 +57,27 @@ pub fn add_lines(edit recorded: Trace, text: [u8], lines_before: Int) -> Int {
 const lines_before_first_block = 8
 
 // Adds blocks of lines from `start` until one is declined, and returns where that one starts.
-fn add_blocks(edit recorded: Trace, shape: Shape, text: [u8], start: Size) -> Size {
+fn add_blocks(
+  edit recorded: Trace,
+  shape: Shape,
+  text: [u8],
+  start: Size,
+  index: ProofOnly<Size>,
+) -> Size {
+  proved require start == line_start(text, index)
+
+  spec had = old recorded.packets.size
+
+  claim recorded.packets.size >= had
+  claim result == line_start(text, index + recorded.packets.size - had)
+
   var block = line_shape.Block {}, at = start
-  while shape.read_block(text, at, edit block) is some(end) {
+  loop {
+    invariant recorded.packets.size >= had
+      and at == line_start(text, index + recorded.packets.size - had)
+
+    end = shape.read_block(text, at, edit block, proof_only(index + recorded.packets.size - had))
+      else break
     if not recorded.add_all(block.sizes[..block.count], block.arrivals[..block.count]) { break }
     at = end
   }
@@ -67,6 +87,7 @@ fn add_blocks(edit recorded: Trace, shape: Shape, text: [u8], start: Size) -> Si
 
 // Adds the line's packet to the trace and returns it, if it has one.
 fn add_line(edit recorded: Trace, line: [u8]) -> Packet? {
+  claim if succeeds and result is some(packet) { meaning(line) == :packet(packet) }
   claim never panics
 
   packet = try (parse_line(line) catch flaw { fail Problem.flawed(flaw) })

@@ -99,7 +99,8 @@ test "lines that look alike are read as a block" {
   packet = parse_line(line) else panic("it has a packet")
   shape = Shape.of(line, packet.arrival) else panic("it has a shape")
   var recorded = Trace()
-  expect add_blocks(edit recorded, shape, line.repeat(300), 8 * line.size) >= 250 * line.size
+  expect add_blocks(edit recorded, shape, line.repeat(300), 8 * line.size, proof_only(8))
+    >= 250 * line.size
   expect recorded.packets.all(added => added == packet)
 }
 

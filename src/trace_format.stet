@@ -29,6 +29,7 @@ pub spec fn are_digits(bytes: [u8]) -> Bool {
 // Where line `index` starts, counting from 0. A line ends after an LF, or with the text.
 pub spec fn line_start(text: [u8], index: Int) -> Int {
   claim 0 <= result <= text.size
+  claim result >= min(index, text.size)
 
   if index <= 0 { 0 } else { line_end(text, line_start(text, index - 1)) }
 }
