@@ -45,3 +45,23 @@ pub spec fn line_at(text: [u8], index: Int) -> Line {
   start = line_start(text, index)
   meaning(text[start..line_end(text, start)])
 }
+
+// Whether the text has just so many lines.
+pub spec fn has_lines(text: [u8], count: Int) -> Bool {
+  count >= 0
+    and line_start(text, count) == text.size
+    and (count == 0 or line_start(text, count - 1) < text.size)
+}
+
+// The packets on the first `count` lines.
+pub spec fn packets_on(text: [u8], count: Int) -> List<Packet> {
+  if count <= 0 { return [] }
+
+  earlier = packets_on(text, count - 1)
+  if line_at(text, count - 1) is :packet(packet) { earlier + [packet] } else { earlier }
+}
+
+// Whether none of the first `count` lines has a flaw.
+pub spec fn is_flawless(text: [u8], count: Int) -> Bool {
+  every index in 0..count { line_at(text, index) is not :flawed(_) }
+}
