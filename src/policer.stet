@@ -2,7 +2,6 @@
 // here, so this is where rules 1 to 3 in NOTES.md are claimed.
 import masks
 import ./arrival_time { Schedule }
-import ./conformance { time_at }
 import ./envelope { Run }
 import ./stopwatch { Stopwatch }
 import ./token_bucket { Bucket }
@@ -45,7 +44,7 @@ pub type Policer<M: Method> {
   claim @run.loses_no_credit()
   claim @passed == @run.verdicts.count(conforms => conforms)
   claim @method.has_policed(@run)
-  claim @place.index == @run.packets.size and @place.time == time_at(@run.packets, @place.index)
+  claim @place.is_end_of(@run.packets)
 
 pub fn Policer.new(contract: Contract) -> Policer<M> {
   claim result.run == Run.start(contract)

@@ -101,10 +101,20 @@ test "cores that race refuse the first bad line" {
   })
 }
 
+test "cores that race join a file's pieces in order, and notice a time that goes back between two" {
+  Fs.files["trace"] = "1500 5\n1500 6\n# note\n0500 {each(7, 5)}\n1500 8\n".into_bytes()
+  expected = plain_answer()
+  simulate(only: [], () => {
+    expect answer(Sharing { piece_size: 7, min_file_size: 0, max_repeated: 0 }) == expected
+  })
+}
+
 test "a file that shrinks while it's read is refused" {
   Fs.files["trace"] = copy "1500 5\n".bytes
-  expect from_file(io.open("trace"), 20, 8, Request {
-    contract,
-    list_marked: false,
-  }) fails io.Error { reason: :busy, .. }
+  expect from_file(
+    io.open("trace"),
+    20,
+    Sharing { piece_size: 8 },
+    Request { contract, list_marked: false },
+  ) fails io.Error { reason: :busy, .. }
 }

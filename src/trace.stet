@@ -5,6 +5,11 @@ import ./traffic { Packet }
 // A place in a trace: how many packets came before it, and when the last of those arrived.
 pub data Place { index: Size = 0, time: u64 = 0 }
 
+// Whether it's the place after all of a trace's packets so far.
+pub spec fn Place.is_end_of(self, packets: [Packet]) -> Bool {
+  @index == packets.size and @time == (packets.last()?.arrival else 0)
+}
+
 pub type Trace { pub readonly start: Place = Place {}, pub readonly packets: List<Packet> = [] }
   claim is_in_order(@packets)
   claim if @packets.size > 0 { @start.time <= @packets[0].arrival }
@@ -25,6 +30,9 @@ WentBackward is Shown {
 pub fn Trace.new() -> Trace { Trace {} }
 
 pub fn Trace.end(self) -> Place {
+  claim result.index == @start.index + @packets.size
+  claim result.time == (@packets.last()?.arrival else @start.time)
+
   Place { index: @start.index + @packets.size, time: @latest() }
 }
 
@@ -32,6 +40,8 @@ fn Trace.latest(self) -> u64 { @packets.last()?.arrival else @start.time }
 
 // Drops the packets, and keeps their memory for a batch that starts at `start`.
 pub fn Trace.restart(edit self, start: Place) {
+  claim @start == start and @packets.is_empty()
+
   @packets.clear()
   @start = start
 }
@@ -39,6 +49,9 @@ pub fn Trace.restart(edit self, start: Place) {
 // Says where a batch starts, if that wasn't known when it was filled. Returns false and changes
 // nothing if its first packet would go backward.
 pub fn Trace.move_to(edit self, start: Place) -> Bool {
+  claim result == (@packets.is_empty() or start.time <= @packets[0].arrival)
+  claim @packets == old @packets and @start == if result { start } else { old @start }
+
   if @packets.first() is some(first) and first.arrival < start.time { return false }
 
   @start = start
