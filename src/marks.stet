@@ -5,21 +5,61 @@ import masks
 import ./trace { Place, Trace }
 import ./traffic { Packet }
 
+// A marked packet, and its index in the whole trace.
+pub spec data Marked { index: Int, packet: Packet }
+
+// Which of the first `count` verdicts are false.
+pub spec fn marked_positions(verdicts: [Bool], count: Int) -> List<Int> {
+  claim every at in result { 0 <= at < count }
+  claim every n in 1..result.size { result[n - 1] < result[n] }
+
+  range_list(0, count).filter(at => verdicts.get(at) == false)
+}
+
 // Each index and arrival time is kept as its distance from the one before, starting from `origin`.
 pub type Marks {
   pub readonly count: Size,
+  pub readonly kept: ProofOnly<List<Marked>>,
   origin: Place,
   skips: Column,
   sizes: Column,
   waits: Column,
 }
-  claim @skips.numbers.size == @count
-    and @sizes.numbers.size == @count
-    and @waits.numbers.size == @count
+  claim [@kept.size, @skips.numbers.size, @sizes.numbers.size, @waits.numbers.size]
+    == [@count, @count, @count, @count]
+  claim are_packed(@kept, @count, @origin, @skips.numbers, @sizes.numbers, @waits.numbers)
+
+// The marked packet before the one at `n`, or else the origin.
+spec fn before(kept: [Marked], n: Int, origin: Place) -> Marked {
+  kept.get(n - 1)
+    else Marked { index: origin.index, packet: Packet { size: 0, arrival: origin.time } }
+}
+
+spec fn are_packed(
+  kept: [Marked],
+  count: Int,
+  origin: Place,
+  skips: [u64],
+  sizes: [u64],
+  waits: [u64],
+) -> Bool {
+  count <= min(min(kept.size, skips.size), min(sizes.size, waits.size)) and every n in 0..count {
+    kept[n].index == before(kept, n, origin).index + skips[n]
+      and kept[n].packet.size == sizes[n]
+      and kept[n].packet.arrival == before(kept, n, origin).packet.arrival + waits[n]
+  }
+}
 
 // A verdict is false if the packet is marked.
 pub simd fn Marks.of(batch: Trace, verdicts: [Bool]) -> Marks {
   require verdicts.size == batch.packets.size
+
+  spec kept = marked_positions(verdicts, verdicts.size).map(at => Marked {
+    index: batch.start.index + at,
+    packet: batch.packets.get(at) else Packet { size: 0, arrival: 0 },
+  })
+
+  claim result.kept == kept
 
   positions = find_marked(verdicts)
   packets = batch.packets[..]
@@ -27,6 +67,10 @@ pub simd fn Marks.of(batch: Trace, verdicts: [Bool]) -> Marks {
   var skips = List.filled(positions.size, u64(0)), sizes = copy skips, waits = copy skips
   var previous = 0, time = origin.time
   for n, at in positions {
+    invariant are_packed(kept, n, origin, skips, sizes, waits)
+    invariant origin.index + previous == before(kept, n, origin).index
+    invariant time == before(kept, n, origin).packet.arrival
+
     packet = packets[at]
     (skips[n], sizes[n], waits[n]) = (u64(at - previous), packet.size, packet.arrival - time)
     (previous, time) = (at, packet.arrival)
@@ -34,6 +78,7 @@ pub simd fn Marks.of(batch: Trace, verdicts: [Bool]) -> Marks {
 
   Marks {
     count: positions.size,
+    kept: proof_only(kept),
     origin,
     skips: Column(skips),
     sizes: Column(sizes),
@@ -42,32 +87,65 @@ pub simd fn Marks.of(batch: Trace, verdicts: [Bool]) -> Marks {
 }
 
 inline fn find_marked(verdicts: [Bool]) -> List<Int> {
+  claim result == marked_positions(verdicts, verdicts.size)
+
   var positions = List<Int>(), at: Size = 0
   while at + 64 <= verdicts.size {
+    invariant at <= verdicts.size and positions == marked_positions(verdicts, at)
+
     var marked = masks.bitmask_x64(k => not verdicts[at + k])
+    spec var from = 0
     while marked != 0 {
+      invariant 0 <= from <= 64 and positions == marked_positions(verdicts, at + from)
+      invariant every k in 0..64 { has_bit(marked, k) == (k >= from and not verdicts[at + k]) }
+
+      spec first = masks.first_set_bit(marked)
+      prove every i in at + from..at + first { not has_bit(marked, i - at) and verdicts[i] }
+      prove every i in at + from..at + first + 1 { marked_positions(verdicts, i) == positions }
       positions.push(at + masks.first_set_bit(marked))
       marked = masks.clear_first_set_bit(marked)
+      spec from = first + 1
     }
 
+    prove every i in at + from..at + 64 { not has_bit(marked, i - at) and verdicts[i] }
+    prove every i in at + from..at + 65 { marked_positions(verdicts, i) == positions }
     at += 64
   }
 
   for rest in at..verdicts.size {
+    invariant positions == marked_positions(verdicts, rest)
+
     if not verdicts[rest] { positions.push(rest) }
   }
 
   positions
 }
 
-// Passes on each packet with its index, in order.
-pub inline fn Marks.each(self, visit: fn(Int, Packet)) {
-  var index = @origin.index, arrival = @origin.time
-  for n in 0..@count {
-    index += Int(@skips.get(n))
-    arrival += @waits.get(n)
-    visit(index, Packet { size: @sizes.get(n), arrival })
-  }
+// How far a reader has got through the marked packets, and the last one that it was given.
+pub type Cursor { pub readonly done: Size, index: Int, arrival: u64 }
+
+pub spec fn Marks.has_cursor(self, cursor: Cursor) -> Bool {
+  last = before(@kept, cursor.done, @origin)
+  cursor.done <= @count and cursor.index == last.index and cursor.arrival == last.packet.arrival
+}
+
+pub inline fn Marks.start(self) -> Cursor {
+  claim result.done == 0 and @has_cursor(result)
+
+  Cursor { done: 0, index: @origin.index, arrival: @origin.time }
+}
+
+// Returns the next packet and its index.
+pub inline fn Marks.next(self, edit cursor: Cursor) -> (Int, Packet) {
+  proved require @has_cursor(cursor) and cursor.done < @count
+  claim Marked { index: result.0, packet: result.1 } == @kept[old cursor.done]
+  claim cursor.done == old cursor.done + 1 and @has_cursor(cursor)
+
+  n = cursor.done
+  cursor.done += 1
+  cursor.index += Int(@skips.get(n))
+  cursor.arrival += @waits.get(n)
+  (cursor.index, Packet { size: @sizes.get(n), arrival: cursor.arrival })
 }
 
 // Numbers of `width` bits each. Any one can be reached by a single 8-byte load, so a width is at

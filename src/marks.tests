@@ -1,3 +1,8 @@
+pub fn unpack(marks: Marks) -> List<(Int, Packet)> {
+  var cursor = marks.start()
+  List.filled_by(marks.count, _ => marks.next(edit cursor))
+}
+
 test "marked packets come back as they were" (
   drawn: List<(u64, u64, Bool)>,
   copies: u8,
@@ -11,9 +16,7 @@ test "marked packets come back as they were" (
     if not conforms { expected.push((start + at, Packet { size, arrival })) }
   }
 
-  var found = List<(Int, Packet)>()
-  Marks.of(batch, all.map(item => item.2)).each((index, packet) => found.push((index, packet)))
-  expect found == expected
+  expect unpack(Marks.of(batch, all.map(item => item.2))) == expected
 }
 
 test "a column keeps numbers of any width" {

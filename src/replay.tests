@@ -33,9 +33,7 @@ fn answer(sharing: Sharing) -> Answer {
     return :refused(bad)
   }
 
-  var marked = List<(Int, Packet)>()
-  for batch in replayed.marked { batch.each((index, packet) => marked.push((index, packet))) }
-  :policed(replayed.outcome.tally, marked)
+  :policed(replayed.outcome.tally, replayed.marked.flat_map(marks.unpack))
 }
 
 fn expect_the_plain_answer(text: [u8], piece_size: Size) {

@@ -75,12 +75,16 @@ fn winner(speeds: Speeds) -> Text {
 pub simd fn marked(marks: Marks) -> List<u8> {
   var lines = List.filled(marks.count * max_marked_line, u8(0)), at: Size = 0
   edit out = lines[..]
-  marks.each((index, packet) => {
+  var cursor = marks.start()
+  while cursor.done < marks.count {
+    invariant marks.has_cursor(cursor)
+
+    (index, packet) = marks.next(edit cursor)
     at = decimal.put(edit out, put(edit out, at, "marked packet "), u64(index))
     at = decimal.put(edit out, put(edit out, at, " ("), packet.size)
     at = decimal.put(edit out, put(edit out, at, " B at "), packet.arrival)
     at = put(edit out, at, " ns)\n")
-  })
+  }
 
   lines.truncate(at)
   lines
