@@ -1,4 +1,9 @@
 // Writes numbers into a buffer, eight digits at a time. Interpolation is slow on a 19-digit time.
+part proofs/decimal
+
+import ./proofs/digit_rows { are_digit_values, bytes_of, worth }
+import ./proofs/words
+import ./trace_format { are_digits }
 
 // How many bytes `put` may overwrite, whatever the number.
 pub const room = 20
@@ -7,38 +12,71 @@ const hundred_million: u64 = 100_000_000
 
 // Writes the number at `at`, and returns where it ends.
 pub inline fn put(edit out: [u8], at: Size, number: u64) -> Size {
-  if number < hundred_million { return put_leading(edit out, at, number) }
+  proved require at + room <= out.size
+  claim at < result <= at + room and out[..result] == (old out)[..at] + signed_decimal(number)
 
   high = number / hundred_million
-  middle_end = if high < hundred_million {
-    put_leading(edit out, at, high)
+  end = if number < hundred_million {
+    put_leading(edit out, at, number)
   } else {
-    put_eight(edit out, put_leading(edit out, at, high / hundred_million), high % hundred_million)
+    middle_end = if high < hundred_million {
+      put_leading(edit out, at, high)
+    } else {
+      top_end = put_leading(edit out, at, high / hundred_million)
+      proof has_four_digits(out[at..top_end])
+      put_eight(edit out, top_end, high % hundred_million, proof_only(at))
+    }
+
+    put_eight(edit out, middle_end, number % hundred_million, proof_only(at))
   }
 
-  put_eight(edit out, middle_end, number % hundred_million)
+  prove spells(out[at..end], number)
+  proof one_decimal(out[at..end])
+  prove out[..end] == out[..at] + out[at..end]
+  end
 }
 
 type Eight = u64 where it < hundred_million
 
 const zeros: u64 = 0x3030_3030_3030_3030
 
-inline fn put_eight(edit out: [u8], at: Size, number: Eight) -> Size {
-  out.store_le64(at, digit_values(number) | zeros)
+// Adds eight digits to the number that starts at `start`.
+inline fn put_eight(edit out: [u8], at: Size, number: Eight, start: ProofOnly<Size>) -> Size {
+  proved require start < at <= out.size - 8 and are_digits(out[start..at])
+  claim result == at + 8 and out[..at] == (old out)[..at] and are_digits(out[start..result])
+  claim value_of_digits(out[start..result], 10)
+    == value_of_digits((old out)[start..at], 10) * hundred_million + number
+
+  values = digit_values(number)
+  out.store_le64(at, values | zeros)
+  prove out.load_le64(at) == (values | zeros) >> 0 and out[start..at] == (old out)[start..at]
+  proof digits_are_stored(out, at, values, 0)
+  proof words.digits_join(out[start..at], out[at..at + 8])
+  prove out[start..at + 8] == out[start..at] + out[at..at + 8]
+  prove 10.power(8) == hundred_million by { unfold 10.power(8) 9 }
   at + 8
 }
 
 // Leaves out the zeros in front, but never the last digit.
 inline fn put_leading(edit out: [u8], at: Size, number: Eight) -> Size {
+  proved require at + 8 <= out.size
+  claim at < result <= at + 8 and out[..at] == (old out)[..at] and spells(out[at..result], number)
+
   values = digit_values(number)
   skipped = (values | (1 << 56)).trailing_zeros() >> 3
   out.store_le64(at, (values | zeros) >> (8 * skipped))
+  proof zeros_are_skipped(values, skipped)
+  proof digits_are_stored(out, at, values, skipped)
   at + 8 - skipped
 }
 
 // A byte for each digit, with the first digit in the lowest.
 inline fn digit_values(number: Eight) -> u64 {
-  u64(four_digits[Int(number / 10_000)]) | (u64(four_digits[Int(number % 10_000)]) << 32)
+  claim are_digit_values(bytes_of(result), 0, 8) and worth(bytes_of(result), 0, 8) == number
+
+  (high, low) = (four_digits[Int(number / 10_000)], four_digits[Int(number % 10_000)])
+  proof halves_join(high, low, number / 10_000, number % 10_000)
+  u64(high) | (u64(low) << 32)
 }
 
 const four_digits: List<u32> = List.filled_by(10_000, n => {

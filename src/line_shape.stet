@@ -4,6 +4,7 @@
 part proofs/line_starts, proofs/line_numbers, proofs/line_tails, proofs/line_blocks
 
 import masks
+import ./proofs/digit_rows { are_digit_values, are_padded, bytes_of, worth }
 import ./proofs/words
 import ./trace_format { are_digits, line_at, line_end, line_start, meaning }
 import ./traffic { Packet }
@@ -323,7 +324,7 @@ inline fn four_times(values: [u8], earliest: Earliest) -> [u64; 4] {
   prove every k in 0..4 {
     if are_digit_values(values, 16 * k, 16) { times[k] == earliest + worth(values, 16 * k, 16) }
   } by {
-    worth_of_sixteen(values, 16 * k)
+    digit_rows.worth_of_sixteen(values, 16 * k)
     prove are_digit_values(values, 8 * (2 * k), 8) and are_digit_values(values, 8 * (2 * k + 1), 8)
   }
 
@@ -351,7 +352,7 @@ inline fn convert(values: [u8]) -> [u32; 8] {
   prove every k in 0..8 {
     if are_digit_values(values, 8 * k, 8) { eights[k] == worth(values, 8 * k, 8) }
   } by {
-    worth_of_eight(values, 8 * k)
+    digit_rows.worth_of_eight(values, 8 * k)
   }
 
   eights

@@ -65,7 +65,7 @@ proof fn Shape.tail_is_read(self, text: [u8], end: Int, times: [u8], line: Int) 
 
   prove text[first..middle] == @template[@time_from..@varies_from()]
   prove are_padded(times, 16 * line, 16, text[middle..stop])
-  padding_is_worthless(times, 16 * line, 16, text[middle..stop])
+  digit_rows.padding_is_worthless(times, 16 * line, 16, text[middle..stop])
   time_splits(text, first, stop)
 }
 
