@@ -76,6 +76,13 @@ test "a line that's too long to hold is read as a short one would be" {
   expect_the_plain_answer(text, 5000)
 }
 
+test "a line that runs past a piece is the same wherever the reads end" {
+  opening = each("", "\u{feff}", "1500 5\n")
+  for length in 240..=320 {
+    expect_the_plain_answer("{opening}{" ".repeat(length)}2001 06\n1500 7".bytes, 48)
+  }
+}
+
 test "generated files give the plain answer" (lines: u8, pieces: u8) {
   var text = "", time = 1_799_300_000_000_000_000
   for _ in 0..lines {
