@@ -68,7 +68,6 @@ pub Schedule is Method {
 
     var done: Size = 0
     while done < packets.size {
-      invariant done <= packets.size
       invariant at.has_verdicts(verdicts, done) and @is_ready_for(at.skip(done))
       invariant if not verdicts[..done].has(true) { identical(self, old self) }
 
@@ -77,8 +76,6 @@ pub Schedule is Method {
       @admit_each(packets[done..end], edit verdicts[done..end], proof_only(at.skip(done)))
       done = end
     }
-
-    prove earlier.then(packets, verdicts).position([]) == at.skip(packets.size)
   }
 }
 
@@ -97,7 +94,6 @@ fn Schedule.admit_each(
   var schedule = self
   for i, packet in packets {
     invariant at.has_verdicts(verdicts, i) and schedule.is_ready_for(at.skip(i))
-    invariant if not verdicts[..i].has(true) { identical(schedule, self) }
 
     verdicts[i] = schedule.admit(packet)
   }
@@ -195,10 +191,6 @@ fn NarrowSchedule.admit_all(
 
   var state = self, done: Size = 0
   while done + narrow.group_size <= packets.size {
-    invariant done <= packets.size
-    invariant at.has_verdicts(verdicts, done) and state.is_ready_for(window, at.skip(done))
-    invariant state.came_from(self, window, verdicts, done)
-
     for k in 0..narrow.group_size {
       invariant at.has_verdicts(verdicts, done + k)
         and state.is_ready_for(window, at.skip(done + k))

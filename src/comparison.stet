@@ -48,11 +48,7 @@ simd fn are_equal(some_verdicts: [Bool], others: [Bool]) -> Bool {
   claim result == (some_verdicts == others)
 
   var differ = false
-  for at, verdict in some_verdicts {
-    invariant differ == any i in 0..at { some_verdicts[i] != others[i] }
-
-    differ |= verdict != others[at]
-  }
+  for at, verdict in some_verdicts { differ |= verdict != others[at] }
 
   not differ
 }

@@ -75,9 +75,4 @@ pub proof fn later_packets_change_nothing(contract: Contract, seen: [Packet], la
     contract.burst * nanobytes_per_byte,
     credit(contract, seen, seen.size) + wait * contract.rate,
   )
-
-  prove every i in 0..seen.size { credit(contract, whole, i) == credit(contract, seen, i) }
-  prove every i in 0..seen.size + 1 {
-    credit(contract, seen, i) <= contract.burst * nanobytes_per_byte
-  }
 }

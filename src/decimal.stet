@@ -30,9 +30,7 @@ pub inline fn put(edit out: [u8], at: Size, number: u64) -> Size {
     put_eight(edit out, middle_end, number % hundred_million, proof_only(at))
   }
 
-  prove spells(out[at..end], number)
   proof one_decimal(out[at..end])
-  prove out[..end] == out[..at] + out[at..end]
   end
 }
 
@@ -49,11 +47,8 @@ inline fn put_eight(edit out: [u8], at: Size, number: Eight, start: ProofOnly<Si
 
   values = digit_values(number)
   out.store_le64(at, values | zeros)
-  prove out.load_le64(at) == (values | zeros) >> 0 and out[start..at] == (old out)[start..at]
   proof digits_are_stored(out, at, values, 0)
   proof words.digits_join(out[start..at], out[at..at + 8])
-  prove out[start..at + 8] == out[start..at] + out[at..at + 8]
-  prove 10.power(8) == hundred_million by { unfold 10.power(8) 9 }
   at + 8
 }
 

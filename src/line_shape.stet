@@ -92,8 +92,6 @@ pub fn Shape.of(line: [u8], arrival: u64) -> Shape? {
     }
   }
 
-  prove template[offset + first..offset + middle] == tail[first..middle]
-  prove earliest == value_of_digits(tail[first..middle], 10) * ten_to_the_16
   Shape {
     length: tail.size,
     template,
@@ -175,7 +173,6 @@ pub simd fn Shape.read_block(
   if misfits.any(misfit => misfit != 0) { return none }
   if masks.bitmask_x32(k => furthest[k] > @leeway[k]) != 0 { return none }
 
-  prove every k in 0..tail_size { furthest[k] <= @leeway[k] }
   prove every line in 0..count {
     line_at(text, index + line)
       == :packet(Packet { size: block.sizes[line], arrival: block.arrivals[line] })
@@ -212,6 +209,7 @@ inline fn find_line_starts(text: [u8], start: Size, edit starts: [Size; max_star
 
     // Writing a few too many is quicker than a branch for each line.
     loop {
+      // `written` counts the real starts, and `passed` the bytes of the mask that they cover.
       invariant starts[0] == start and has_found(text, starts, written, at + passed)
       invariant marks_newlines(newlines, text, at, passed)
       invariant written == found and written + newlines.count_ones() == total
@@ -319,13 +317,6 @@ inline fn four_times(values: [u8], earliest: Earliest) -> [u64; 4] {
   var times = [u64(0); 4]
   for k in 0..4 {
     times[k] = earliest + u64(halves[2 * k]) * 100_000_000 + u64(halves[2 * k + 1])
-  }
-
-  prove every k in 0..4 {
-    if are_digit_values(values, 16 * k, 16) { times[k] == earliest + worth(values, 16 * k, 16) }
-  } by {
-    digit_rows.worth_of_sixteen(values, 16 * k)
-    prove are_digit_values(values, 8 * (2 * k), 8) and are_digit_values(values, 8 * (2 * k + 1), 8)
   }
 
   times

@@ -23,7 +23,6 @@ pub fn shorten(start: [u8]) -> List<u8> {
   claim every rest: List<u8> { meaning(result + rest) == meaning(start + rest) }
 
   spec fields = start.word_list()
-  proof words.words_are_words(start)
 
   var short = List<u8>()
   for count, field in start.words() {
@@ -39,10 +38,7 @@ pub fn shorten(start: [u8]) -> List<u8> {
     short.extend(field[max(field.skip(0, zero) - 1, 0)..].first_items(max_field_size))
   }
 
-  proof words.words_join(short, [' '])
   if start.last() is some(byte) and byte.is_space() { short.push(' ') }
-  prove has_fields(short, fields, min(fields.size, max_fields))
-  prove words.ends_in_word(short) == words.ends_in_word(start)
   prove every rest: List<u8> { meaning(short + rest) == meaning(start + rest) } by {
     line_means_the_same(start, short, rest)
   }

@@ -67,7 +67,6 @@ pub simd fn Marks.of(batch: Trace, verdicts: [Bool]) -> Marks {
   var skips = List.filled(positions.size, u64(0)), sizes = copy skips, waits = copy skips
   var previous = 0, time = origin.time
   for n, at in positions {
-    invariant are_packed(kept, n, origin, skips, sizes, waits)
     invariant origin.index + previous == before(kept, n, origin).index
     invariant time == before(kept, n, origin).packet.arrival
 
@@ -164,7 +163,6 @@ inline fn Column.new(numbers: [u64]) -> Column {
       every k in 0..64 { has_bit(all_bits, k) or not has_bit(earlier, k) }
     }
 
-    proof merged_bits(all_bits, number)
     all_bits |= number
   }
 
@@ -177,9 +175,7 @@ inline fn Column.new(numbers: [u64]) -> Column {
     for n, number in numbers {
       invariant holds_all(bytes, width, numbers, n)
 
-      spec before = bytes
       bytes.store_le64(8 * n, number)
-      proof number_is_stored(before, bytes, width, numbers, n)
     }
 
     return Column { width, bytes, numbers: proof_only(numbers) }
@@ -193,11 +189,7 @@ inline fn Column.new(numbers: [u64]) -> Column {
 
     spec before = bytes
     prove bit & 7 == bit % 8 and bit >> 3 == bit / 8
-    prove (bit % 8 + width) & 56 == (bit % 8 + width) / 8 * 8
-    proof {
-      shifted_bits(number, bit % 8)
-      merged_bits(pending, number <<% (bit % 8))
-    }
+    proof { shifted_bits(number, bit % 8) }
 
     pending |= number <<% (bit & 7)
     bytes.store_le64(bit >> 3, pending)
@@ -219,7 +211,6 @@ inline fn Column.get(self, n: Size) -> u64 {
   claim result == @numbers[n]
 
   bit = n * @width
-  prove bit <= @numbers.size * @width
   proof number_is_loaded(@bytes, bit, @width, @numbers[n])
   (@bytes.load_le64(bit >> 3) >> (bit & 7)) & (u64.max_value() >> (64 - @width))
 }

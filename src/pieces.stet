@@ -62,7 +62,6 @@ pub fn read_from_file(
 
   var end = last + buffer[last..held].find_or_end('\n')
   while end == held and next < size {
-    invariant buffer.size <= room and start <= to - from + overrun + 1
     invariant every at in to - from + overrun + 1..end { buffer.get(at) != '\n' }
 
     unfinished = if buffer[..held].find_last('\n') is some(at) { at + 1 } else { start }

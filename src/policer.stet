@@ -71,11 +71,10 @@ pub fn Policer.police(edit self, batch: Trace) -> List<Bool> {
 
   packets = batch.packets[..]
   spec earlier = @run
-  prove is_in_order(earlier.packets + packets)
 
   var verdicts = List.filled(packets.size, false), done: Size = 0
   while done < packets.size {
-    invariant done <= packets.size and verdicts.size == packets.size
+    // Each lap goes on from the run so far, as a batch does.
     invariant earlier.then(packets[..done], verdicts[..done]).is_exact()
     invariant @method.has_policed(earlier.then(packets[..done], verdicts[..done]))
 
@@ -84,8 +83,6 @@ pub fn Policer.police(edit self, batch: Trace) -> List<Bool> {
     started = FineClock.nanos()
     @method.admit_all(packets[done..end], edit verdicts[done..end], proof_only(so_far))
     @watch.add_lap(end - done, FineClock.nanos() - started)
-    prove so_far.then(packets[done..end], verdicts[done..end])
-      == earlier.then(packets[..end], verdicts[..end])
     done = end
   }
 
@@ -100,8 +97,6 @@ simd fn count_passes(verdicts: [Bool]) -> Int {
 
   var count = 0, at: Size = 0
   while at + 64 <= verdicts.size {
-    invariant at <= verdicts.size and count == verdicts[..at].count(conforms => conforms)
-
     passes = masks.bitmask_x64(k => verdicts[at + k])
     prove passes.count_ones() == verdicts[at..at + 64].count(conforms => conforms)
     count += passes.count_ones()

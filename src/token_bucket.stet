@@ -90,7 +90,6 @@ pub Bucket is Method {
 
     var done: Size = 0
     while done < packets.size {
-      invariant done <= packets.size
       invariant at.has_verdicts(verdicts, done) and @is_ready_for(at.skip(done))
       invariant if not verdicts[..done].has(true) { identical(self, old self) }
 
@@ -103,8 +102,6 @@ pub Bucket is Method {
       prove verdicts[..end] == before[..done] + verdicts[done..end]
       done = end
     }
-
-    prove earlier.then(packets, verdicts).position([]) == at.skip(packets.size)
   }
 }
 
@@ -120,7 +117,6 @@ fn Bucket.admit_each(edit self, packets: [Packet], edit verdicts: [Bool], at: Pr
     invariant at.has_verdicts(verdicts, i) and bucket.is_ready_for(at.skip(i))
     invariant if not verdicts[..i].has(true) { identical(bucket, self) }
 
-    prove packet.arrival >= bucket.refilled_at
     verdicts[i] = bucket.admit(packet)
   }
 
@@ -145,7 +141,6 @@ fn Bucket.admit_window(
 
   start = packets[0].arrival
   window = Window.open(@rate, @capacity, start) else return 0
-  prove start >= @refilled_at
   tokens = narrow.amount(@available_at(start)) else return 0
 
   var bucket = NarrowBucket { tokens, refilled_at: 0 }
@@ -223,9 +218,7 @@ fn NarrowBucket.admit_all(
 
   var state = self, done: Size = 0
   while done + narrow.group_size <= packets.size {
-    invariant done <= packets.size
     invariant at.has_verdicts(verdicts, done) and state.is_ready_for(window, at.skip(done))
-    invariant state.came_from(self, window, packets, verdicts, done)
 
     for k in 0..narrow.group_size {
       invariant at.has_verdicts(verdicts, done + k)
@@ -233,7 +226,6 @@ fn NarrowBucket.admit_all(
       invariant state.came_from(self, window, packets, verdicts, done + k)
 
       packet = packets[done + k]
-      prove packet.arrival >= window.start
       now = window.earned_by(packet.arrival) else {
         self = state
         return done + k

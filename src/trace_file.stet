@@ -116,9 +116,6 @@ fn add_blocks(
 
   var block = line_shape.Block {}, at = start
   loop {
-    invariant has_added_blocks(before, recorded, text, index, at)
-    invariant (at == start and recorded.packets.size == before.packets.size)
-      or start < at < text.size
     decreases text.size - at
 
     spec next = index + recorded.packets.size - before.packets.size
@@ -131,7 +128,6 @@ fn add_blocks(
         == packets_on(text, next) + recorded.packets[had.size..had.size + n]
     }
 
-    prove every i in next..next + block.count { line_at(text, next + (i - next)) is :packet(_) }
     at = end
   }
 
@@ -175,8 +171,6 @@ fn parse_line(line: [u8]) -> Packet? {
     :skipped => succeeds and result is none
     :packet(packet) => succeeds and result == packet
     :flawed(flaw) => fails found and found == flaw
-  } by {
-    unfold meaning(line)
   }
 
   claim never panics

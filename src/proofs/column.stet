@@ -32,14 +32,7 @@ proof fn word_has_bits(bytes: [u8], at: Int) {
   loaded_word_has_bytes(bytes, at)
   prove every place in 8 * at..8 * at + 64 {
     bit_at(bytes, place) == has_bit(bytes.load_le64(at), place - 8 * at)
-  } by {
-    byte_has_bits(bytes.load_le64(at), place / 8 - at, place % 8)
   }
-}
-
-proof fn byte_has_bits(word: u64, byte: Int, k: Int) {
-  require 0 <= byte < 8, 0 <= k < 8
-  claim has_bit(byte_of(word, byte), k) == has_bit(word, 8 * byte + k) by bits
 }
 
 proof fn shifted_bits(word: u64, count: Int) {
@@ -48,17 +41,7 @@ proof fn shifted_bits(word: u64, count: Int) {
   claim every k in 0..64 { has_bit(word <<% count, k) == has_bit(word, k - count) } by bits
 }
 
-proof fn merged_bits(a: u64, b: u64) {
-  claim every k in 0..64 { has_bit(a | b, k) == (has_bit(a, k) or has_bit(b, k)) } by bits
-  claim every k in 0..64 { has_bit(a & b, k) == (has_bit(a, k) and has_bit(b, k)) } by bits
-  claim if every k in 0..64 { has_bit(a, k) == has_bit(b, k) } { a == b } by bits
-}
-
-proof fn fits_its_width(number: u64) {
-  claim fits(number, number.bit_width())
-
-  prove every k in 0..64 { k < number.bit_width() or not has_bit(number, k) } by bits
-}
+proof fn fits_its_width(number: u64) { claim fits(number, number.bit_width()) }
 
 // Storing a word changes no earlier number, and adds the next if the word has it.
 proof fn number_is_stored(before: [u8], after: [u8], width: Int, numbers: [u64], n: Int) {
@@ -80,9 +63,6 @@ proof fn number_is_stored(before: [u8], after: [u8], width: Int, numbers: [u64],
   claim holds_all(after, width, numbers, n + 1)
 
   word_has_bits(after, bit / 8)
-  prove every place in 0..bit { bit_at(after, place) == bit_at(before, place) }
-  prove every earlier in 0..n { 0 <= earlier * width and earlier * width + width <= bit }
-  prove holds_at(after, bit, width, numbers[n])
 }
 
 proof fn rest_is_pending(bytes: [u8], bit: Int, width: Int) {
@@ -93,7 +73,6 @@ proof fn rest_is_pending(bytes: [u8], bit: Int, width: Int) {
   claim is_pending(word >> ((bit % 8 + width) / 8 * 8), bytes, bit + width)
 
   word_has_bits(bytes, bit / 8)
-  shifted_bits(word, (bit % 8 + width) / 8 * 8)
 }
 
 proof fn number_is_loaded(bytes: [u8], bit: Int, width: Int, number: u64) {
@@ -106,9 +85,4 @@ proof fn number_is_loaded(bytes: [u8], bit: Int, width: Int, number: u64) {
   claim word & mask == number
 
   word_has_bits(bytes, bit / 8)
-  shifted_bits(bytes.load_le64(bit / 8), bit % 8)
-  prove every k in 0..64 { has_bit(mask, k) == (k < width) } by bits
-  prove every k in 0..width { has_bit(word, k) == bit_at(bytes, bit + k) }
-  merged_bits(word, mask)
-  merged_bits(word & mask, number)
 }

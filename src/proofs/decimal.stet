@@ -83,9 +83,4 @@ proof fn digits_are_stored(out: [u8], at: Int, values: u64, skipped: Int) {
 proof fn has_four_digits(field: [u8]) {
   require spells(field, value_of_digits(field, 10)), value_of_digits(field, 10) < 10_000
   claim field.size <= 4
-
-  if field.size > 4 {
-    valued_on(field, 10, 5)
-    unfold value_of_digits(field[..5], 10) 6
-  }
 }

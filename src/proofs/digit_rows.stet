@@ -39,21 +39,12 @@ pub proof fn worth_of_eight(values: [u8], from: Int) {
   claim worth(values, from, 8)
     == 10_000 * (100 * pair_at(values, from) + pair_at(values, from + 2))
       + (100 * pair_at(values, from + 4) + pair_at(values, from + 6))
-
-  unfold worth(values, from, 8) 9
 }
 
 pub spec fn pair_at(values: [u8], at: Int) -> Int {
   require 0 <= at < values.size - 1
 
   10 * values[at] + values[at + 1]
-}
-
-pub proof fn worth_of_sixteen(values: [u8], from: Int) {
-  claim worth(values, from, 16) == 100_000_000 * worth(values, from, 8) + worth(values, from + 8, 8)
-
-  unfold worth(values, from, 16) 9
-  unfold worth(values, from + 8, 8) 9
 }
 
 pub spec fn bytes_of(word: u64) -> [u8] {

@@ -33,12 +33,6 @@ spec fn Shape.has_time_digits(self, text: [u8], end: Int, times: [u8], line: Int
     }
 }
 
-proof fn byte_fits(byte: u8, expected: u8) {
-  claim if byte ^ expected == 0 { byte == expected }
-  claim if byte ^ '0' <= 9 { '0' <= byte <= '9' and byte & 0x0f == byte - '0' }
-  claim byte & 0 == 0
-}
-
 // The 32 bytes before `end` are a tail, whose time is worth what the vectors make of it.
 proof fn Shape.tail_is_read(self, text: [u8], end: Int, times: [u8], line: Int) {
   spec base = end - tail_size
@@ -59,12 +53,8 @@ proof fn Shape.tail_is_read(self, text: [u8], end: Int, times: [u8], line: Int) 
     } else {
       text[at] == @template[at - base]
     }
-  } by {
-    byte_fits(text[at], @template[at - base])
   }
 
-  prove text[first..middle] == @template[@time_from..@varies_from()]
-  prove are_padded(times, 16 * line, 16, text[middle..stop])
   digit_rows.padding_is_worthless(times, 16 * line, 16, text[middle..stop])
   time_splits(text, first, stop)
 }
@@ -91,9 +81,6 @@ proof fn Shape.line_is_read(
   spec base = end - tail_size - start
   @tail_is_read(text, end, times, line)
   loaded_word_has_bytes(text, start)
-  prove text[start..end][..count] == bytes_of(text.load_le64(start))[..count]
-  prove text[start..end][base + @time_from..base + @time_to()]
-    == text[start + base + @time_from..start + base + @time_to()]
   tail_makes_a_line(text[start..end], count, base + @time_from, base + @time_to(), packet)
 }
 
@@ -116,11 +103,5 @@ proof fn four_times_are_a_slice(times: [u8], first: Int) {
       and if are_digit_values(times, 16 * line, 16) {
         are_digit_values(four, 16 * (line - first), 16)
       }
-  }
-
-  prove every line in first..first + 4 {
-    every count in 0..17 {
-      worth(four, 16 * (line - first), count) == worth(times, 16 * line, count)
-    }
   }
 }

@@ -38,6 +38,4 @@ proof fn lowest_bit(mask: u64) {
 proof fn line_ends_at(text: [u8], start: Int, newline: Int) {
   require has_no_newline(text, start, newline), newline < text.size, text[newline] == '\n'
   claim line_end(text, start) == newline + 1
-
-  prove text[start..][newline - start] == '\n'
 }

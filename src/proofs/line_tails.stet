@@ -40,12 +40,9 @@ proof fn time_splits(bytes: [u8], first: Int, stop: Int) {
     == value_of_digits(bytes[first..middle], 10) * ten_to_the_16
       + value_of_digits(bytes[middle..stop], 10)
 
-  prove bytes[first..stop] == bytes[first..middle] + bytes[middle..stop]
   words.digits_join(bytes[first..middle], bytes[middle..stop])
   words.digits_bound(bytes[middle..stop])
   prove 10.power(16) == ten_to_the_16 by { unfold 10.power(16) 17 }
-  prove every count in 0..17 { 10.power(stop - middle) <= 10.power(stop - middle + count) }
-  prove 10.power(stop - middle) <= 10.power(stop - middle + (16 - (stop - middle)))
 }
 
 // What follows the size on a packet's line is a tail.
@@ -62,20 +59,12 @@ proof fn line_has_a_tail(line: [u8], arrival: u64) {
   unfold meaning(line)
   spec size_end = line.word_end(1)
   prove line.word_start(0) == 0
-  prove line.word_list() == [line[..size_end]] + line[size_end..].word_list()
-  prove are_digits(line[..size_end])
   prove size_end == line.skip(0, digits)
-  prove 0 < first < tail.size
 
   spec end = tail.word_end(first + 1)
   prove tail.word_list() == [tail[first..end]] + tail[end..].word_list()
-  prove tail[end..].word_start(0) == tail.size - end
   prove every at in end..tail.size { tail[end..][at - end].is_space() and tail[at].is_space() }
   prove stop == end
-  prove are_digits(tail[first..end])
-  prove every at in first..end {
-    '0' <= tail[first..end][at - first] <= '9' and '0' <= tail[at] <= '9'
-  }
 }
 
 // And a size that's followed by a tail is a packet's line.
@@ -86,10 +75,6 @@ proof fn tail_makes_a_line(line: [u8], from: Int, first: Int, stop: Int, packet:
   claim meaning(line) == :packet(packet)
 
   words.spaces_are_skipped(line[stop..], [])
-  words.first_word(line[first..stop], line[stop..])
   words.spaces_are_skipped(line[from..first], line[first..stop] + line[stop..])
   words.first_word(line[..from], line[from..first] + (line[first..stop] + line[stop..]))
-  prove line == line[..from] + (line[from..first] + (line[first..stop] + line[stop..]))
-  prove line.word_list() == [line[..from], line[first..stop]]
-  unfold meaning(line)
 }

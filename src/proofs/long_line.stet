@@ -16,13 +16,6 @@ proof fn add_field(short: [u8], fields: [List<u8>], count: Int) {
   require has_fields(short, fields, count), count < fields.size, words.is_word(fields[count])
   claim has_fields(short + [' '] + short_field(fields[count]), fields, count + 1)
   claim words.ends_in_word(short + [' '] + short_field(fields[count]))
-
-  spec field = short_field(fields[count])
-  prove words.is_word(field)
-  words.first_word(field, [])
-  words.spaces_are_skipped([' '], field)
-  words.words_join(short, [' '] + field)
-  prove short + [' '] + field == short + ([' '] + field)
 }
 
 proof fn zeros_are_worthless(zeros: [u8]) {
@@ -41,9 +34,6 @@ proof fn long_field_is_refused(field: [u8], first: Int) {
   if are_digits(field) {
     spec high = field[..first + 1]
     words.digits_join(high, field[first + 1..first + 21])
-    prove high + field[first + 1..first + 21] == field[..first + 21]
-    prove value_of_digits(high, 10) >= 1
-    prove 10.power(20) == 100_000_000_000_000_000_000 by { unfold 10.power(20) 21 }
     valued_on(field, 10, first + 21)
   }
 }
@@ -59,10 +49,8 @@ proof fn field_means_the_same(field: [u8], more: [u8]) {
     long_field_is_refused(field + more, zeros)
     long_field_is_refused(short_field(field) + more, zeros - dropped)
   } else {
-    prove field + more == field[..dropped] + (short_field(field) + more)
     zeros_are_worthless(field[..dropped])
     words.digits_join(field[..dropped], short_field(field) + more)
-    prove are_digits(field + more) == are_digits(short_field(field) + more)
   }
 }
 
@@ -74,7 +62,6 @@ proof fn line_means_the_same(start: [u8], short: [u8], rest: [u8]) {
 
   claim meaning(short + rest) == meaning(start + rest)
 
-  words.words_are_words(start)
   words.words_join(start, rest)
   words.words_join(short, rest)
   spec more = rest.word_list().first() else []
@@ -83,17 +70,9 @@ proof fn line_means_the_same(start: [u8], short: [u8], rest: [u8]) {
     field_means_the_same(fields[0], more)
   }
 
-  if fields.size > 1 {
-    field_means_the_same(fields[1], [])
-    field_means_the_same(fields[1], more)
-  }
+  if fields.size > 1 { field_means_the_same(fields[1], more) }
 
   spec long = (start + rest).word_list()
   spec brief = (short + rest).word_list()
-  prove min(long.size, 3) == min(brief.size, 3)
   prove if long.size > 0 { long[0].first() == brief[0].first() }
-  prove if long.size == 2 { number_in(long[0]) == number_in(brief[0]) }
-  prove if long.size == 2 { number_in(long[1]) == number_in(brief[1]) }
-  unfold meaning(short + rest)
-  unfold meaning(start + rest)
 }

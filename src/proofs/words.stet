@@ -18,34 +18,11 @@ pub spec fn starts_in_word(bytes: [u8]) -> Bool { bytes.size > 0 and not bytes[0
 pub proof fn spaces_are_skipped(spaces: [u8], rest: [u8]) {
   require are_spaces(spaces)
   claim (spaces + rest).word_list() == rest.word_list()
-
-  spec whole = spaces + rest
-  spec start = rest.word_start(0)
-  prove whole.word_start(0) == spaces.size + start
-  if start < rest.size {
-    spec end = rest.word_end(start + 1)
-    prove whole.word_end(spaces.size + start + 1) == spaces.size + end
-    prove whole[spaces.size + start..spaces.size + end] == rest[start..end]
-    prove whole[spaces.size + end..] == rest[end..]
-  }
 }
 
 pub proof fn first_word(word: [u8], rest: [u8]) {
   require is_word(word), not starts_in_word(rest)
   claim (word + rest).word_list() == [word] + rest.word_list()
-
-  spec whole = word + rest
-  prove whole.word_start(0) == 0
-  prove whole.word_end(1) == word.size
-  prove whole[..word.size] == word and whole[word.size..] == rest
-}
-
-pub proof fn words_are_words(text: [u8]) {
-  decreases text.size
-  claim every word in text.word_list() { is_word(word) }
-
-  spec start = text.word_start(0)
-  if start < text.size { words_are_words(text[text.word_end(start + 1)..]) }
 }
 
 // The words of two texts, when the last of one may run into the first of the other.
@@ -62,10 +39,7 @@ pub proof fn words_join(before: [u8], after: [u8]) {
   spec start = before.word_start(0)
   spaces_are_skipped(before[..start], before[start..] + after)
   prove before + after == before[..start] + (before[start..] + after)
-  if start == before.size {
-    prove before[start..] + after == after
-    return
-  }
+  if start == before.size { return }
 
   spec end = before.word_end(start + 1)
   spec word = before[start..end]
@@ -74,10 +48,8 @@ pub proof fn words_join(before: [u8], after: [u8]) {
     spec stop = after.word_end(1)
     prove after.word_list() == [after[..stop]] + after[stop..].word_list()
     first_word(word + after[..stop], after[stop..])
-    prove before[start..] + after == (word + after[..stop]) + after[stop..]
   } else {
     first_word(word, before[end..] + after)
-    prove before[start..] + after == word + (before[end..] + after)
     words_join(before[end..], after)
     prove if ends_in_word(before[end..]) { before[end..].word_list().size > 0 }
   }
@@ -88,10 +60,7 @@ pub proof fn digits_join(high: [u8], low: [u8]) {
   claim value_of_digits(high + low, 10)
     == value_of_digits(high, 10) * 10.power(low.size) + value_of_digits(low, 10)
 
-  if low.size > 0 {
-    digits_join(high, low[..low.size - 1])
-    prove (high + low)[..high.size + low.size - 1] == high + low[..low.size - 1]
-  }
+  if low.size > 0 { digits_join(high, low[..low.size - 1]) }
 }
 
 pub proof fn digits_bound(digits: [u8]) {
