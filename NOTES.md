@@ -20,5 +20,6 @@
 - `replay` accepts a rate of 0, which passes one burst for all time, and a burst of 0. `bench` refuses both, and also a trace that would take over 2^64 ns.
 - `bench` makes no packet larger than the burst size.
 - The first bad line refuses the whole trace, and nothing is printed but the error. That gives the line's number, and for a backward time also the packet's index, which doesn't count skipped lines.
+- No line is refused for its length, so input that never ends a line is read until it stops.
 - An empty trace is valid, and isn't timed.
 - `--list-marked` lists the token bucket's verdicts.

@@ -18,7 +18,7 @@ Each line has a packet's size in bytes and its arrival time in nanoseconds. The 
 
 Name a file to read that in place of standard input. Blank lines and lines that begin with `#` are skipped, and packets are numbered from 0. Sizes, times and the burst go up to 2^64 − 1, and the rate to 2^63 − 1.
 
-A trace of any length is policed in a few MB, and a file of 4 MiB or more is shared among up to 8 cores. `--list-marked` adds about 5 bytes for each marked packet, since nothing is printed until the whole trace is known to be valid. Reading is quickest when the lines all have the same spacing and no comments come between them.
+A trace of any length, with lines of any length, is policed in a few MB, and a file of 4 MiB or more is shared among up to 8 cores. `--list-marked` adds about 5 bytes for each marked packet, since nothing is printed until the whole trace is known to be valid. Reading is quickest when the lines all have the same spacing and no comments come between them.
 
 The exit code is 0 if the methods agree, 1 if they don't, and 2 for a bad option, output that can't be written, or a bad trace, such as one whose time goes backward.
 
@@ -44,13 +44,32 @@ A run is brief, so its times show how busy the machine was at that moment, and t
 In 64 bits neither method branches on a verdict, so the load makes little difference. Both take about twice as long in 128 bits, which they need if the burst is over 2.3 GB, or the rate earns that much every few packets.
 
 ## What's proved
-For every rate, burst size and trace, however it's cut into batches:
-- Both methods give every packet the same verdict, with no overflow or panic.
+**Policing.** These hold for the verdicts that are reported, for every rate, burst size and trace, however it's cut into batches (src/policer.stet):
+- Given the same contract and packets, both methods give every packet the same verdict. Neither overflows or panics in deciding one.
 - No credit is invented. Over any stretch of the trace, the bytes that pass are at most the burst size plus the rate multiplied by the time, in exact arithmetic.
 - No credit is lost. A packet is marked only if passing it would have put some stretch over that limit.
 - The bucket never holds more than the burst size.
 - A marked packet leaves both states unchanged.
-- A packet is refused from a batch, with its index, exactly when it arrives earlier than the one before it. Joining up the batches of a file is only tested.
 - Deciding a packet never allocates or frees memory.
 
-Reading the file and the options, generating traces, handing the batches to the methods in order on several cores, timing, and counting and printing the results are only tested. Since the real methods never disagree, the report of a disagreement is tested on made-up verdicts, and exit code 1 isn't tested. Both methods are also tested against a plain model, a nanosecond either side of rounding boundaries. The fast reader and generator are tested against plain ones.
+**Reading.** src/trace_format.stet says what a line means. For any bytes:
+- The reader, with its vector code, gives exactly the packets on the lines, or refuses the first bad line with its number and its problem. It never panics.
+- A time that goes backward is refused with its packet's index, both inside a piece of a file and between two pieces.
+- A very long line is shortened as it's read, and that never changes its packet or its problem. The buffer that a large file is read into stays at about two pieces.
+
+**Results.**
+- The counts of packets and of passes are those of the verdicts, and a batch's disagreements are exactly the packets whose verdicts differ.
+- A batch's listing has a line for each marked packet and no others, in order, with its index, size and time in decimal.
+- Unless it's 2 for an error, the exit code is 1 if a disagreement was recorded and 0 if none was. A trace that's refused gets no report.
+
+### Where the proofs stop
+They don't follow a value from one core to another. So each is about the batches that its step is given, and not that it's given all of them in order. **That's checked at run time:** a method panics unless a batch starts at the index and time where its last one ended, and so does the final count unless both methods ended at the same place.
+
+These are only tested:
+- Reading the options, and passing the contract to the methods.
+- Cutting the input into pieces of whole lines, and the memory that a stream takes. A whole run's memory was measured by hand.
+- Handing each piece from step to step, which is also simulated with the cores in many orders, and gathering the batches' listings and disagreements.
+- Wording the summary, the table and the errors, and writing them out. The summary's marked count is the packets less the passes.
+- Generating traces, against a plain generator, and timing.
+
+Since the real methods never disagree, the report of a disagreement and exit code 1 are tested by giving them different burst sizes. Both methods are also tested against a plain model, a nanosecond either side of rounding boundaries.
