@@ -123,3 +123,30 @@ test "a file that shrinks while it's read is refused" {
     Request { contract, list_marked: false },
   ) fails io.Error { reason: :busy, .. }
 }
+
+// Reading this clock takes about as long as reading a real one, and nothing else takes any time.
+shared type SlowClock { now: Int = 0 }
+
+SlowClock is FineClock {
+  fn nanos(edit self) -> Int {
+    @now += 25
+    @now
+  }
+}
+
+// A decision takes about 2 ns, so this allows the clock to add about 1%.
+fn expect_little_of_the_clock_in_the_times(sharing: Sharing) {
+  replayed = run("trace", Request { contract, list_marked: false }, sharing)
+  speeds = replayed.outcome.speeds else panic("the trace has packets")
+  expect 0.0 < speeds.bucket_ns < 0.025 and 0.0 < speeds.schedule_ns < 0.025
+}
+
+test "comments between a large file's packets don't change their times"
+    with FineClock = SlowClock {} {
+  Fs.files["trace"] = "1500 5\n#{"x".repeat(100)}\n".repeat(5000).into_bytes()
+  expect_little_of_the_clock_in_the_times(Sharing {
+    piece_size: 2000,
+    min_file_size: 0,
+    max_repeated: 0,
+  })
+}
