@@ -150,3 +150,16 @@ test "comments between a large file's packets don't change their times"
     max_repeated: 0,
   })
 }
+
+test "nor does any other layout, wherever it's cut" (padding: u8, padded_of_eight: u8, piece: u16)
+    with FineClock = SlowClock {} {
+  filler = sim.one_of(["\n", " ", "\n#"]).repeat(padding % 32)
+  group =
+    "1500 5{filler}\n".repeat(padded_of_eight % 9) + "1500 5\n".repeat(8 - padded_of_eight % 9)
+  Fs.files["trace"] = group.repeat(600).into_bytes()
+  expect_little_of_the_clock_in_the_times(Sharing {
+    piece_size: 1000 + Int(piece),
+    min_file_size: 0,
+    max_repeated: 0,
+  })
+}
