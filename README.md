@@ -36,7 +36,7 @@ The exit code is 0 if the methods agree, 1 if they don't, and 2 for a bad option
 
 ## How the methods are timed
 Each method decides the packets one after another, on one core at a time, with the packets in that core's cache. A time is the median of several rounds, and the ratio compares the methods round by round.
-- **A long trace is timed as it's policed,** in laps of up to 2,048 packets. Every packet is timed once under each method. The laps are dealt out in turn to up to 100 rounds.
+- **A long trace is timed as it's policed,** in laps of up to 2,048 packets. Packets that are far apart in a file are gathered first, so that the laps are long enough to time. Every packet is timed once under each method. The laps are dealt out in turn to up to 100 rounds.
 - **A trace of up to 131,072 packets is policed again and again,** for about 10 ms a method. For a file of 4 MiB or more, that limit is 16,384. Each pass also allocates its list of verdicts, which is most of the time on a very short trace.
 
 A run is brief, so its times show how busy the machine was at that moment, and the ratio is steadier than they are. Other cores go on reading or generating while a lap is timed. For the quietest figures, set `STET_CORES=1` and use a long trace.
@@ -55,6 +55,7 @@ In 64 bits neither method branches on a verdict, so the load makes little differ
 **Reading.** src/trace_format.stet says what a line means. For any bytes:
 - The reader, with its vector code, gives exactly the packets on the lines, or refuses the first bad line with its number and its problem. It never panics.
 - A time that goes backward is refused with its packet's index, both inside a piece of a file and between two pieces.
+- Gathering small pieces into one batch doesn't lose, repeat or move a packet.
 - A very long line is shortened as it's read, and that never changes its packet or its problem. The buffer that a large file is read into stays at about two pieces.
 
 **Results.**

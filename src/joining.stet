@@ -61,3 +61,29 @@ pub fn Progress.join(edit self, text: [u8], edit batch: Trace, early: Int?) {
 
   (@place, @packets) = (batch.end(), proof_only(@packets + batch.packets))
 }
+
+// Puts the packets that were held back in front of the batch's. If that makes fewer than `least`,
+// they're all held back for the next batch, and this one is left empty.
+pub fn gather(edit held: Trace, edit batch: Trace, least: Size) {
+  require batch.start == held.end()
+
+  // No packet is lost, repeated or moved.
+  claim batch.packets + held.packets == old held.packets + old batch.packets
+  claim batch.start == old held.start and held.start == batch.end()
+  claim if batch.packets.size + held.packets.size < least {
+    batch.packets.is_empty()
+  } else {
+    held.packets.is_empty()
+  }
+
+  // The usual piece has enough packets by itself, and they aren't copied.
+  if not held.packets.is_empty() or batch.packets.size < least {
+    held.append(batch)
+    batch.restart(held.start)
+    if held.packets.size < least { return }
+
+    batch.append(held)
+  }
+
+  held.restart(batch.end())
+}

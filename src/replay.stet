@@ -19,11 +19,14 @@ pub data Request { contract: Contract, list_marked: Bool }
 
 // The sizes are in bytes. A piece and its packets fit in a core's cache, and a smaller file may
 // hold a trace that's short enough to be timed by repeating it. A larger one has as few as
-// `max_repeated` packets only if it's mostly comments, so little memory is spent on that.
+// `max_repeated` packets only if it's mostly comments, so little memory is spent on that. Pieces
+// are policed together until they have `min_batch` packets, or the times would mostly be the
+// clock's.
 pub data Sharing {
   piece_size: Size where it > 0 = 256 << 10,
   min_file_size: Size = 4 << 20,
   max_repeated: Size = stopwatch.max_short_trace / 8,
+  min_batch: Size = stopwatch.min_batch,
 }
 
 // How many packets of a stream are gathered before they're policed.
@@ -65,6 +68,7 @@ fn from_stream(take input: io.Reader, request: Request) -> Replayed {
 }
 
 locked port Reading = Relay<Progress>
+locked port Gathering = Relay<Trace>
 locked port Listing = Relay<List<Marks>>
 
 fn from_file(file: io.File, size: Size, sharing: Sharing, request: Request) -> Replayed {
@@ -75,6 +79,7 @@ fn from_file(file: io.File, size: Size, sharing: Sharing, request: Request) -> R
       Schedules = rig.schedules(1, request.contract),
       Records = rig.records(1, sharing.max_repeated),
       Reading = relay.new(1, () => Progress()),
+      Gathering = relay.new(1, () => Trace()),
       Listing = relay.new(1, () => List<Marks>()) {
     cores.each(workers, core => {
       var buffer = List<u8>(), batch = Trace()
@@ -85,6 +90,13 @@ fn from_file(file: io.File, size: Size, sharing: Sharing, request: Request) -> R
         text = buffer[start..end]
         early = joining.read_early(text, edit batch)
         relay.in_turn(Reading, 0, number, (edit progress) => progress.join(text, edit batch, early))
+        least = if number == count - 1 { 0 } else { sharing.min_batch }
+        relay.in_turn(
+          Gathering,
+          0,
+          number,
+          (edit held) => joining.gather(edit held, edit batch, least),
+        )
         verdicts = rig.police(0, number, batch)
         if request.list_marked {
           found = Marks.of(batch, verdicts.bucket)

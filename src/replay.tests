@@ -38,8 +38,12 @@ fn answer(sharing: Sharing) -> Answer {
 
 fn expect_the_plain_answer(text: [u8], piece_size: Size) {
   Fs.files["trace"] = copy text
-  expect answer(Sharing { piece_size, min_file_size: 0 }) == plain_answer()
-  expect answer(Sharing {}) == plain_answer()
+  expected = plain_answer()
+  for min_batch in [0, 2, stopwatch.min_batch] {
+    expect answer(Sharing { piece_size, min_file_size: 0, min_batch }) == expected
+  }
+
+  expect answer(Sharing {}) == expected
 }
 
 test "a file gives the same answer wherever it's cut" {
@@ -102,16 +106,15 @@ test "cores that race refuse the first bad line" {
   expected = plain_answer()
   expect cores.count() > 1
   simulate(only: [], () => {
-    expect answer(Sharing { piece_size: 7, min_file_size: 0 }) == expected
+    expect answer(Sharing { piece_size: 7, min_file_size: 0, min_batch: 0 }) == expected
   })
 }
 
 test "cores that race join a file's pieces in order, and notice a time that goes back between two" {
   Fs.files["trace"] = "1500 5\n1500 6\n# note\n0500 {each(7, 5)}\n1500 8\n".into_bytes()
+  sharing = Sharing { piece_size: 7, min_file_size: 0, max_repeated: 0, min_batch: each(0, 3) }
   expected = plain_answer()
-  simulate(only: [], () => {
-    expect answer(Sharing { piece_size: 7, min_file_size: 0, max_repeated: 0 }) == expected
-  })
+  simulate(only: [], () => { expect answer(sharing) == expected })
 }
 
 test "a file that shrinks while it's read is refused" {

@@ -59,11 +59,7 @@ fn Record.add(edit self, batch: Trace, found: [Disagreement]) {
 
   @disagreements.extend(found)
   if batch.end().index > @max_kept { @short = none }
-  if edit @short is some(short) {
-    for packet in batch.packets {
-      short.add(packet) catch _ { panic("batches come in order") }
-    }
-  }
+  if edit @short is some(short) { short.append(batch) }
 }
 
 // An empty trace has no speeds.

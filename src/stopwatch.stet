@@ -14,6 +14,9 @@ pub data Speeds { bucket_ns: F64, schedule_ns: F64, schedule_is: timing.Comparis
 // The most packets in a lap. Reading the clock adds under 1% to so many.
 const lap_size = 2048
 
+// A batch of so many packets has laps that are at least two thirds full.
+pub const min_batch = 2 * lap_size
+
 // Laps are dealt out to the rounds in turn, so that each round covers every part of the trace, and
 // the median leaves out those that were interrupted.
 const max_rounds = 100

@@ -77,6 +77,14 @@ pub fn Trace.add(edit self, packet: Packet) {
   @packets.push(packet)
 }
 
+// Adds the batch that comes next.
+pub fn Trace.append(edit self, next: Trace) {
+  require next.start == @end()
+  claim @start == old @start and @packets == old @packets + next.packets
+
+  @packets.extend(next.packets)
+}
+
 // Adds a packet for each size and time, or returns false and adds none if a time goes backward.
 pub simd fn Trace.add_all(edit self, sizes: [u32], arrivals: [u64]) -> Bool {
   require sizes.size == arrivals.size
