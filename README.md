@@ -74,3 +74,5 @@ These are only tested:
 - Generating traces, against a plain generator, and timing.
 
 Since the real methods never disagree, the report of a disagreement and exit code 1 are tested by giving them different burst sizes. Both methods are also tested against a plain model, a nanosecond either side of rounding boundaries.
+
+`PROGRAM=tmp/policer slow/fair_times.sh` checks that a trace's layout doesn't favor either method. It needs a quiet machine, so run it by hand after a change to the reading or the timing.

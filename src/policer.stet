@@ -80,6 +80,7 @@ pub fn Policer.police(edit self, batch: Trace) -> List<Bool> {
 
     spec so_far = earlier.then(packets[..done], verdicts[..done])
     end = done + stopwatch.next_lap(packets.size - done)
+    warm(packets[done..end])
     started = FineClock.nanos()
     @method.admit_all(packets[done..end], edit verdicts[done..end], proof_only(so_far))
     @watch.add_lap(end - done, FineClock.nanos() - started)
@@ -90,6 +91,12 @@ pub fn Policer.police(edit self, batch: Trace) -> List<Bool> {
   (@place, @run) = (batch.end(), proof_only(earlier.then(packets, verdicts)))
   @passed += count_passes(verdicts)
   verdicts
+}
+
+// Loads the packets into this core's cache, which holds four to a line. Otherwise the method that
+// goes first would be timed as it fetched them for both.
+fn warm(packets: [Packet]) {
+  for at in 0..packets.size by 4 { packets.prefetch(at) }
 }
 
 simd fn count_passes(verdicts: [Bool]) -> Int {
