@@ -18,7 +18,7 @@ Each line has a packet's size in bytes and its arrival time in nanoseconds. The 
 
 Name a file to read that in place of standard input. Blank lines and lines that begin with `#` are skipped, and packets are numbered from 0. Sizes, times and the burst go up to 2^64 − 1, and the rate to 2^63 − 1.
 
-A trace of any length, with lines of any length, is policed in a few MB, and a file of 4 MiB or more is shared among up to 8 cores. `--list-marked` adds about 5 bytes for each marked packet, since nothing is printed until the whole trace is known to be valid. Reading is quickest when the lines all have the same spacing and no comments come between them.
+A trace of any length, with lines of any length, is policed in a few MB, and a file of 4 MiB or more is shared among up to 8 cores. `--list-marked` adds about 5 bytes for each marked packet, since nothing is printed until the whole trace is known to be valid, and a few MB for each of those cores. Reading is quickest when the lines all have the same spacing and no comments come between them.
 
 The exit code is 0 if the methods agree, 1 if they don't, and 2 for a bad option, output that can't be written, or a bad trace, such as one whose time goes backward.
 
@@ -75,4 +75,4 @@ These are only tested:
 
 Since the real methods never disagree, the report of a disagreement and exit code 1 are tested by giving them different burst sizes. Both methods are also tested against a plain model, a nanosecond either side of rounding boundaries.
 
-`PROGRAM=tmp/policer slow/fair_times.sh` checks that a trace's layout doesn't favor either method. It needs a quiet machine, so run it by hand after a change to the reading or the timing.
+`PROGRAM=tmp/policer slow/fair_times.sh` checks that a trace's layout doesn't favor either method. It needs a quiet machine, so run it by hand after a change to the reading or the timing. slow/memory.sh is run in the same way, and measures a long listing's memory.

@@ -5,7 +5,7 @@ import cores
 import io
 import ./bench
 import ./marks { Marks }
-import ./relay
+import ./relay { Relay }
 import ./replay { Replayed }
 import ./report
 import ./rig { Outcome }
@@ -38,15 +38,20 @@ Command is cli.Cli
 Bench is cli.Cli
 Replay is cli.Cli { file as "FILE" }
 
-// Words the lines on several cores, and prints them in order.
+locked port Printing = Relay<()>
+
+// Words the lines on several cores, and prints them in order. They take far more memory than the
+// marks do, so each core prints one batch before it words another.
 fn print_marked(marked: [Marks]) {
-  _ = cores.fold(
-    marked,
-    :in_order,
-    0,
-    report.marked,
-    (edit _, take lines) => io.with_stdout(add => add(lines)),
-  )
+  workers = relay.cores_for(marked.size)
+  with Printing = relay.new(1, () => ()) {
+    cores.each(workers, core => {
+      for number in core..marked.size by workers {
+        lines = report.marked(marked[number])
+        relay.in_turn(Printing, 0, number, (edit _) => io.with_stdout(add => add(lines)))
+      }
+    })
+  }
 }
 
 // 1 if the methods disagreed on any packet of any trace, and otherwise 0.

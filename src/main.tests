@@ -1,4 +1,5 @@
 // These tests run the real main on a simulated machine.
+import system { FakeStdout }
 import server/scenarios { CommandResult, run_command }
 import ./rig { Buckets, Records, Schedules }
 import ./trace { Trace }
@@ -163,6 +164,23 @@ test "a long trace carries its credit and its numbering from batch to batch" wit
     expect run_command(command, input: trace + "\n1 5") == refusal(
       "line 140002: time goes backward at packet index 140000: 5 ns is before 1799300000004199970 ns"
     )
+  })
+}
+
+test "cores that race print the batches in order" {
+  var batch = Trace(), marked = List<Marks>(), expected = ""
+  for number in 0..6 {
+    batch.restart(batch.end())
+    batch.add(Packet { size: 9, arrival: 7 })
+    marked.push(Marks.of(batch, [false]))
+    expected.add("marked packet {number} (9 B at 7 ns)\n")
+  }
+
+  simulate(only: [], () => {
+    with Stdout = FakeStdout.new() {
+      print_marked(marked)
+      expect Stdout.out == expected.bytes
+    }
   })
 }
 

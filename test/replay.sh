@@ -23,6 +23,12 @@ awk 'NR > 1 && $3 <= last || $0 != sprintf("marked packet %d (1000 B at 17993000
 END { exit bad || NR != 2499373 }' listed
 cat trace | "$PROGRAM" replay --rate 125000001 --burst 3000 --list-marked | grep '^marked' | cmp - listed
 
+# A core that can't print stops those that are waiting to.
+code=0
+"$PROGRAM" replay --rate 125000001 --burst 3000 --list-marked trace > /dev/full 2> err || code=$?
+test "$code" = 2
+test "$(cat err)" = 'policer: "standard output": the disk is full'
+
 echo '1000 1799300000000000000' >> trace
 code=0
 "$PROGRAM" replay --rate 125000001 --burst 3000 < trace > out 2> err || code=$?
