@@ -20,7 +20,7 @@ Name a file to read that in place of standard input. Blank lines and lines that 
 
 A trace of any length, with lines of any length, is policed in a few MB, and a file of 4 MiB or more is shared among up to 8 cores. `--list-marked` adds about 5 bytes for each marked packet, since nothing is printed until the whole trace is known to be valid, and a few MB for each of those cores. Reading is quickest when the lines all have the same spacing and no comments come between them.
 
-The exit code is 0 if the methods agree, 1 if they don't, and 2 for a bad option, output that can't be written, or a bad trace, such as one whose time goes backward.
+The exit code is 0 if the methods agree, 1 if they don't, and 2 for a bad option, output that can't be written, or a bad trace, such as one whose time goes backward. If the output's reader stops early, as `head` does, the run ends quietly with 141.
 
 ## Benchmark from sparse to saturating
 `bench` makes five traces with random (Poisson) arrivals and sizes from 64 to 1,500 bytes. `load` is the rate that a trace offers, as a share of the contract's. It takes `--rate`, `--burst`, `--packets` and `--seed`.
@@ -61,7 +61,7 @@ In 64 bits neither method branches on a verdict, so the load makes little differ
 **Results.**
 - The counts of packets and of passes are those of the verdicts, and a batch's disagreements are exactly the packets whose verdicts differ.
 - A batch's listing has a line for each marked packet and no others, in order, with its index, size and time in decimal.
-- Unless it's 2 for an error, the exit code is 1 if a disagreement was recorded and 0 if none was. A trace that's refused gets no report.
+- If a run gets to its end with no error, the exit code is 1 if a disagreement was recorded and 0 if none was. A trace that's refused gets no report.
 
 ### Where the proofs stop
 They don't follow a value from one core to another. So each is about the batches that its step is given, and not that it's given all of them in order. **That's checked at run time:** a method panics unless a batch starts at the index and time where its last one ended, and so does the final count unless both methods ended at the same place.

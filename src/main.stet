@@ -1,5 +1,6 @@
 // The command line. Exits with 1 if the methods disagree on a packet, and with 2 for a bad option,
-// a trace that can't be used or output that can't be written.
+// a trace that can't be used or output that can't be written. After a closed pipe, the runtime
+// exits with 141.
 import cli
 import cores
 import io

@@ -29,6 +29,13 @@ code=0
 test "$code" = 2
 test "$(cat err)" = 'policer: "standard output": the disk is full'
 
+# A reader that stops early ends the run quietly.
+{
+  "$PROGRAM" replay --rate 125000001 --burst 3000 --list-marked trace 2> err || echo $? > code
+} | head -n 1 > /dev/null
+test "$(cat code)" = 141
+test ! -s err
+
 echo '1000 1799300000000000000' >> trace
 code=0
 "$PROGRAM" replay --rate 125000001 --burst 3000 < trace > out 2> err || code=$?
