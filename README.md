@@ -64,11 +64,11 @@ In 64 bits neither method branches on a verdict, so the load makes little differ
 - If a run gets to its end with no error, the exit code is 1 if a disagreement was recorded and 0 if none was. A trace that's refused gets no report.
 
 ### Where the proofs stop
-They don't follow a value from one core to another. So each is about the batches that its step is given, and not that it's given all of them in order. **That's checked at run time:** a method panics unless a batch starts at the index and time where its last one ended, and so does the final count unless both methods ended at the same place.
+They don't follow a value from one core to another. So each is about the batches that its step is given, and not that it's given all of them in order. **Once the packets have been read, that's checked at run time:** a method panics unless a batch starts at the index and time where its last one ended, and so does the final count unless both methods decided as many packets as were read or generated.
 
 These are only tested:
 - Reading the options, and passing the contract to the methods.
-- Cutting the input into pieces of whole lines, and the memory that a stream takes. A whole run's memory was measured by hand.
+- Cutting the input into pieces of whole lines, that each piece is read once and in order, and the memory that a stream takes. A whole run's memory was measured by hand.
 - Handing each piece from step to step, which is also simulated with the cores in many orders, and gathering the batches' listings and disagreements.
 - Wording the summary, the table and the errors, and writing them out. The summary's marked count is the packets less the passes.
 - Generating traces, against a plain generator, and timing.

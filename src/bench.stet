@@ -44,6 +44,6 @@ pub fn run(
       }
     })
 
-    List.filled_by(traces, lane => rig.finish(lane, contract))
+    List.filled_by(traces, lane => rig.finish(lane, contract, packets))
   }
 }

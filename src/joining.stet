@@ -8,7 +8,7 @@ import ./traffic { Packet }
 // How much of a file has been found to be valid. `packets` has all of the packets so far.
 pub type Progress {
   lines: Size = 0,
-  place: Place = Place {},
+  pub readonly place: Place = Place {},
   packets: ProofOnly<List<Packet>> = proof_only([]),
 }
   claim is_in_order(@packets) and @place.is_end_of(@packets)

@@ -198,7 +198,7 @@ fn rigged_outcome(schedule_burst: u64) -> Outcome {
       _ = rig.police(0, number, batch)
     }
 
-    rig.finish(0, contract)
+    rig.finish(0, contract, 3)
   }
 }
 

@@ -63,7 +63,7 @@ fn from_stream(take input: io.Reader, request: Request) -> Replayed {
       number += 1
     })
 
-    Replayed { outcome: rig.finish(0, request.contract), marked }
+    Replayed { outcome: rig.finish(0, request.contract, batch.end().index), marked }
   }
 }
 
@@ -105,6 +105,7 @@ fn from_file(file: io.File, size: Size, sharing: Sharing, request: Request) -> R
       }
     })
 
-    Replayed { outcome: rig.finish(0, request.contract), marked: relay.finish(Listing, 0) }
+    packets = relay.finish(Reading, 0).place.index
+    Replayed { outcome: rig.finish(0, request.contract, packets), marked: relay.finish(Listing, 0) }
   }
 }

@@ -65,13 +65,15 @@ fn Record.add(edit self, batch: Trace, found: [Disagreement]) {
 // An empty trace has no speeds.
 pub data Outcome { tally: Tally, speeds: Speeds? }
 
-// Call this after a trace's last batch.
-pub fn finish(lane: Size, contract: Contract) -> Outcome {
+// Call this after a trace's last batch, with the number of packets that were read or made.
+pub fn finish(lane: Size, contract: Contract, packets: Int) -> Outcome {
   claim any Tally.of returned tally { tally == result.tally }
+  claim result.tally.packets == packets
 
   Record { disagreements, short, .. } = relay.finish(Records, lane)
   (bucket, schedule) = (relay.finish(Buckets, lane), relay.finish(Schedules, lane))
   tally = Tally.of(bucket, schedule, disagreements)
+  if tally.packets != packets { panic("every packet is policed") }
   if tally.packets == 0 { return Outcome { tally, speeds: none } }
 
   speeds = match short {
