@@ -41,9 +41,11 @@ pub inline fn Schedule.admit(edit self, packet: Packet) -> Bool {
   true
 }
 
-// Whether the tolerance that's unused is just the credit that the next packet may spend.
+// Whether the schedule is as the last packet that passed left it, and the tolerance that's unused
+// is just the credit that the next packet may spend.
 spec fn Schedule.is_ready_for(self, at: Position) -> Bool {
   at.has_terms(@rate, @tolerance.value())
+    and @due.value() == at.last_pass().time * @rate + @tolerance.value() - at.last_pass().left
     and @tolerance.value() - @lead_at(at.next_time()) == at.next_credit()
 }
 
@@ -158,19 +160,22 @@ spec fn NarrowSchedule.is_ready_for(self, window: Window, at: Position) -> Bool 
 }
 
 // Whether the schedule is unchanged if none of the first `count` packets passed, and otherwise is
-// due no later than a Schedule can be.
+// as the last to pass left it, and due no later than a Schedule can be.
 spec fn NarrowSchedule.came_from(
   self,
   first: NarrowSchedule,
   window: Window,
   verdicts: [Bool],
+  at: Position,
   count: Int,
 ) -> Bool {
+  pass = at.skip(count).last_pass()
   0 <= count <= verdicts.size
     and if verdicts[..count].has(true) {
-      window.start * window.rate + @due <= (1 << 127) + window.capacity
+      @due == window.scale(pass.time) + window.capacity - pass.left
+        and window.start * window.rate + @due <= (1 << 127) + window.capacity
     } else {
-      identical(self, first)
+      identical(self, first) and pass == at.last_pass()
     }
 }
 
@@ -186,7 +191,7 @@ fn NarrowSchedule.admit_all(
   proved require at.leads_to(packets) and @is_ready_for(window, at)
   claim result <= packets.size
   claim at.has_verdicts(verdicts, result) and @is_ready_for(window, at.skip(result))
-  claim @came_from(old self, window, verdicts, result)
+  claim @came_from(old self, window, verdicts, at, result)
   claim never panics
 
   var state = self, done: Size = 0
@@ -194,7 +199,7 @@ fn NarrowSchedule.admit_all(
     for k in 0..narrow.group_size {
       invariant at.has_verdicts(verdicts, done + k)
         and state.is_ready_for(window, at.skip(done + k))
-      invariant state.came_from(self, window, verdicts, done + k)
+      invariant state.came_from(self, window, verdicts, at, done + k)
 
       packet = packets[done + k]
       now = window.earned_by(packet.arrival) else {

@@ -15,6 +15,25 @@ pub spec fn credit(contract: Contract, packets: [Packet], index: Int) -> Int {
   min(full, left + (time_at(packets, index) - previous.arrival) * contract.rate)
 }
 
+// When a packet that passed arrived, and the nanobytes that it left.
+pub spec data Pass { time: Int, left: Int }
+
+// The last pass before packet `index`, or else the full burst at time 0. Each method's whole state
+// is claimed to follow from this, so a marked packet can't change it.
+pub spec fn last_pass(contract: Contract, packets: [Packet], index: Int) -> Pass {
+  if index <= 0 or index > packets.size {
+    return Pass { time: 0, left: contract.burst * nanobytes_per_byte }
+  }
+
+  previous = packets[index - 1]
+  left = credit(contract, packets, index - 1) - price(previous)
+  if left >= 0 {
+    Pass { time: previous.arrival, left }
+  } else {
+    last_pass(contract, packets, index - 1)
+  }
+}
+
 // When packet `index` arrives. After the last packet, time stands still.
 pub spec fn time_at(packets: [Packet], index: Int) -> Int {
   if 0 <= index < packets.size { packets[index].arrival } else { packets.last()?.arrival else 0 }
@@ -62,6 +81,8 @@ pub spec fn Position.next_time(self) -> Int { time_at(@whole, @index) }
 
 pub spec fn Position.next_credit(self) -> Int { credit(@contract, @whole, @index) }
 
+pub spec fn Position.last_pass(self) -> Pass { last_pass(@contract, @whole, @index) }
+
 // Packets that come later change nothing that was decided before them, and the first of them finds
 // what the others left, and what has been earned since.
 pub proof fn later_packets_change_nothing(contract: Contract, seen: [Packet], later: [Packet]) {
@@ -71,6 +92,10 @@ pub proof fn later_packets_change_nothing(contract: Contract, seen: [Packet], la
   require is_in_order(whole)
 
   claim every i in 0..seen.size { credit(contract, whole, i) == credit(contract, seen, i) }
+  claim every i in 0..=seen.size {
+    last_pass(contract, whole, i) == last_pass(contract, seen, i)
+  }
+
   claim credit(contract, whole, seen.size) == min(
     contract.burst * nanobytes_per_byte,
     credit(contract, seen, seen.size) + wait * contract.rate,

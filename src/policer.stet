@@ -1,5 +1,5 @@
 // Takes one method through a trace, a batch at a time. Every verdict that's reported comes from
-// here, so this is where rules 1 to 3 in NOTES.md are claimed.
+// here, so this is where rules 1 to 3 and 6 in NOTES.md are claimed.
 import masks
 import ./arrival_time { Schedule }
 import ./envelope { Run }
@@ -10,7 +10,7 @@ import ./traffic { Contract, Packet }
 
 // A way to police packets, and what it has to prove.
 pub trait Method: Copy + Owned {
-  // Whether it has just the credit that the run has left.
+  // Whether it has just the credit that the run has left, and is as the run's last pass left it.
   spec has_policed(self, run: Run) -> Bool
 
   new(contract: Contract) -> Self uses nothing

@@ -1,6 +1,6 @@
 // A token bucket that's refilled lazily, when a packet arrives.
 import u128 { U128 }
-import ./conformance { Position, price }
+import ./conformance { Pass, Position, price }
 import ./envelope { Run }
 import ./narrow { Amount, Window }
 import ./policer { Method }
@@ -59,10 +59,12 @@ pub inline fn Bucket.admit(edit self, packet: Packet) -> Bool {
   true
 }
 
-// Whether the bucket has just the credit that the next packet may spend. So refilling late gives
-// the same credit as refilling at every packet would.
+// Whether the bucket is as the last packet that passed left it, and has just the credit that the
+// next packet may spend. So refilling late gives the same credit as refilling at every packet
+// would.
 spec fn Bucket.is_ready_for(self, at: Position) -> Bool {
   at.has_terms(@rate, @capacity.value())
+    and at.last_pass() == Pass { time: @refilled_at, left: @tokens.value() }
     and @refilled_at <= at.next_time()
     and @tokens_at(at.next_time()) == at.next_credit()
 }
@@ -189,14 +191,18 @@ spec fn NarrowBucket.came_from(
   window: Window,
   packets: [Packet],
   verdicts: [Bool],
+  at: Position,
   count: Int,
 ) -> Bool {
   0 <= count <= packets.size
     and count <= verdicts.size
-    and (verdicts[..count].has(true) or identical(self, first))
+    and (verdicts[..count].has(true)
+      or (identical(self, first) and at.skip(count).last_pass() == at.last_pass()))
     and every last in 0..count {
       if verdicts[last] and every later in last + 1..count { not verdicts[later] } {
-        @tokens <= window.capacity and @refilled_at == window.scale(packets[last].arrival)
+        @tokens <= window.capacity
+          and @refilled_at == window.scale(packets[last].arrival)
+          and at.skip(count).last_pass() == Pass { time: packets[last].arrival, left: @tokens }
       }
     }
 }
@@ -213,7 +219,7 @@ fn NarrowBucket.admit_all(
   proved require at.leads_to(packets) and @is_ready_for(window, at)
   claim result <= packets.size
   claim at.has_verdicts(verdicts, result) and @is_ready_for(window, at.skip(result))
-  claim @came_from(old self, window, packets, verdicts, result)
+  claim @came_from(old self, window, packets, verdicts, at, result)
   claim never panics
 
   var state = self, done: Size = 0
@@ -223,7 +229,7 @@ fn NarrowBucket.admit_all(
     for k in 0..narrow.group_size {
       invariant at.has_verdicts(verdicts, done + k)
         and state.is_ready_for(window, at.skip(done + k))
-      invariant state.came_from(self, window, packets, verdicts, done + k)
+      invariant state.came_from(self, window, packets, verdicts, at, done + k)
 
       packet = packets[done + k]
       now = window.earned_by(packet.arrival) else {
