@@ -36,8 +36,8 @@ The exit code is 0 if the methods agree, 1 if they don't, and 2 for a bad option
 
 ## How the methods are timed
 Each method decides the packets one after another, on one core at a time, with the packets in that core's cache. A time is the median of several rounds, and the ratio compares the methods round by round.
-- **A long trace is timed as it's policed,** in laps of up to 2,048 packets. Packets that are far apart in a file are gathered first, so that the laps are long enough to time. Every packet is timed once under each method. The laps are dealt out in turn to up to 100 rounds.
-- **A trace of up to 131,072 packets is policed again and again,** for about 10 ms a method. For a file of 4 MiB or more, that limit is 16,384. Each pass also allocates its list of verdicts, which is most of the time on a very short trace.
+- **A long trace is timed as it's policed,** in laps of up to 2,048 packets. Packets that are far apart in a file are gathered first, so that the laps are long enough to time. Every packet is timed once under each method. The laps are dealt out in turn to up to 100 rounds. With only a lap or two in a round, the median is that of the trace's usual stretch, and not its mean.
+- **A trace of up to 131,072 packets is policed again and again,** for about 10 ms a method. For a file of 4 MiB or more, that limit is 16,384. Each pass also starts the method and allocates its list of verdicts, which together are most of the time on a very short trace.
 
 A run is brief, so its times show how busy the machine was at that moment, and the ratio is steadier than they are. Other cores go on reading or generating while a lap is timed. For the quietest figures, set `STET_CORES=1` and use a long trace.
 
@@ -49,7 +49,7 @@ In 64 bits neither method branches on a verdict, so the load makes little differ
 - No credit is invented. Over any stretch of the trace, the bytes that pass are at most the burst size plus the rate multiplied by the time, in exact arithmetic.
 - No credit is lost. A packet is marked only if passing it would have put some stretch over that limit.
 - The bucket never holds more than the burst size.
-- A marked packet leaves both states unchanged.
+- A marked packet leaves both states unchanged: each is always just as the last packet that passed left it.
 - Deciding a packet never allocates or frees memory.
 
 **Reading.** src/trace_format.stet says what a line means. For any bytes:
