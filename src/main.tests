@@ -94,6 +94,22 @@ test "a trace that can't be read is refused" with scenarios {
   })
 }
 
+test "a comment with text after a CR is a bad line" with scenarios {
+  with_tool(() => {
+    command = "replay --rate 1000 --burst 1500"
+    problem = "a comment has text after a CR, and only LF ends a line"
+    expect run_command(command, input: "# size time\r1500 0\r1500 1\r1500 2\r")
+      == refusal("line 1: {problem}")
+
+    scenarios.write_file("runs", "1500 0\n1500 1\n\n  # second run\r \t1500 2\n1500 0\n")
+    expect run_command("{command} --list-marked runs") == refusal("line 4: {problem}")
+
+    // An earlier bad line is still the one that's reported.
+    expect run_command(command, input: "1500 7\n1500 6\n# late\r1500 8\n")
+      == refusal("line 2: time goes backward at packet index 1: 6 ns is before 7 ns")
+  })
+}
+
 test "the contract has to be given, and in range" with scenarios {
   with_tool(() => {
     for contract in [
