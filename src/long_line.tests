@@ -30,3 +30,17 @@ test "so does a generated one" (runs: u8) {
 
   expect_the_same_meaning(line)
 }
+
+test "any comment is refused just if it has text after a CR, wherever it's shortened" (runs: u8) {
+  var line = copy sim.one_of(["#", " #", "\r#"]).bytes, has_cr = false, is_bad = false
+  for _ in 0..runs % 8 {
+    byte = sim.one_of([u8('\r'), '\r', ' ', '\t', 0x0c, 0x0b, '#', '0', 0xff])
+    line.grow_by(sim.one_of([1, 1, 2, 30]), byte)
+    is_bad |= has_cr and byte is not '\r' | ' ' | '\t' | 0x0c
+    has_cr |= byte == '\r'
+  }
+
+  refusal = BadLine { number: 1, problem: :flawed(:text_after_cr) }
+  expect read_line(line) == ([], if is_bad { refusal } else { none })
+  expect_the_same_meaning(line)
+}

@@ -87,6 +87,23 @@ test "a line that runs past a piece is the same wherever the reads end" {
   }
 }
 
+// A long gap outlasts a read, so the #, the CR and the text may never be held together.
+test "a comment of any length is refused just if it has text after a CR" {
+  gap = " ".repeat(70_000)
+  (opening, text) = (each("#\r{gap}", "#x y z{gap}\r", "{gap}#{gap}\r{gap}"), each("", "1500 6"))
+  ending = each("", "{gap}\n1500 7")
+  Fs.files["trace"] = "1500 5\n{ending}".into_bytes()
+  expected: Answer = if text.is_empty() {
+    plain_answer()
+  } else {
+    :refused(BadLine { number: 2, problem: :flawed(:text_after_cr) })
+  }
+
+  Fs.files["trace"] = "1500 5\n{opening}{text}{ending}".into_bytes()
+  expect answer(Sharing { piece_size: 9000, min_file_size: 0 }) == expected
+  expect answer(Sharing {}) == expected
+}
+
 test "generated files give the plain answer" (lines: u8, pieces: u8) {
   var text = "", time = 1_799_300_000_000_000_000
   for _ in 0..lines {

@@ -7,7 +7,7 @@ import ./trace_format { Line, has_lines, is_flawless, line_at, line_start, meani
 import ./traffic { Packet }
 
 // What can be wrong with a line by itself.
-pub type Flaw = not_two_fields | bad_size | bad_arrival
+pub type Flaw = not_two_fields | bad_size | bad_arrival | text_after_cr
 
 pub type Problem = flawed(Flaw) | went_backward(WentBackward)
 
@@ -17,6 +17,7 @@ Problem is Shown {
       :flawed(:not_two_fields) => "expected a size in bytes and an arrival time in nanoseconds"
       :flawed(:bad_size) => "the size isn't a whole number from 0 to {u64.max_value()}"
       :flawed(:bad_arrival) => "the arrival time isn't a whole number from 0 to {u64.max_value()}"
+      :flawed(:text_after_cr) => "a comment has text after a CR, and only LF ends a line"
       :went_backward(backward) => "{backward}"
     }
   }

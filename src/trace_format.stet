@@ -1,5 +1,6 @@
 // What a recorded trace's text means, a line at a time. Nothing here is built into the program. The
 // readers are proved to follow it.
+import ./proofs/words
 import ./trace_file { Flaw }
 import ./traffic { Packet }
 
@@ -9,12 +10,41 @@ pub spec fn meaning(line: [u8]) -> Line {
   opaque
 
   fields = line.word_list()
-  if fields.size == 0 or fields[0].first() == '#' { return :skipped }
+  if fields.size == 0 { return :skipped }
+  if fields[0].first() == '#' {
+    comment = line[line.word_start(0)..]
+    return if has_text_after_cr(comment) { :flawed(:text_after_cr) } else { :skipped }
+  }
+
   if fields.size != 2 { return :flawed(:not_two_fields) }
 
   size = number_in(fields[0]) else return :flawed(:bad_size)
   arrival = number_in(fields[1]) else return :flawed(:bad_arrival)
   :packet(Packet { size, arrival })
+}
+
+pub spec fn has_text_after_cr(bytes: [u8]) -> Bool {
+  any at in 0..bytes.size {
+    not bytes[at].is_space() and any cr in 0..at { bytes[cr] == '\r' }
+  }
+}
+
+// If a packet would have had a line of its own had CRs ended lines, it's read or its line is
+// refused.
+pub proof fn no_cr_hides_a_packet(before: [u8], own_line: [u8], after: [u8]) {
+  spec line = before + ['\r'] + own_line + after
+
+  require meaning(own_line) is :packet(_), after.size == 0 or after[0] == '\r'
+
+  claim meaning(line) == meaning(own_line) or meaning(line) is :flawed(_)
+
+  unfold meaning(own_line)
+  unfold meaning(line)
+  words.words_join(before, ['\r'])
+  words.words_join(before + ['\r'], own_line)
+  words.words_join(before + ['\r'] + own_line, after)
+  prove not line[before.size + 1 + own_line.word_start(0)].is_space()
+  prove line[before.size] == '\r'
 }
 
 pub spec fn number_in(field: [u8]) -> u64? {
