@@ -4,7 +4,6 @@
 - **Which column comes first?** SPEC.md gives no trace format. A line is a size and then an arrival time, in the order that SPEC.md names them.
 - **Does the bucket start full?** SPEC.md doesn't say. It does, as in RFC 2697, so a trace may open with a whole burst.
 - **Is one timed pass over a long trace enough?** SPEC.md doesn't say how long to measure, and the tuning ticket counts the whole run's time. So a long trace is timed on the pass that gives its verdicts, and isn't repeated. The times vary more from run to run than those of a longer measurement would.
-- **Should a bare CR end a line?** Only an LF does, and a CR counts as a space. So a file with CR endings is one line. It's refused, unless it opens with a `#` header, and then it's all a comment and is reported as 0 packets. The alternative is to end a line at a CR too, or to refuse a CR that no LF follows.
 - **Should a line's length be limited?** No line is refused for its length, so input that never ends a line, such as /dev/zero, is read until it's stopped. A limit would refuse that at once, along with any longer comment.
 - **Should a very short trace be timed?** It is, and under about 100 packets the cost of starting each pass shows in its times: one packet gets about ten times a long trace's figure. The alternative is to say that it's too short to measure.
 - **Should `bench` refuse a trace that's too short for its burst?** It doesn't. With `--burst 3000000000`, the default 100,000 packets never empty the bucket, so even the saturating row marks nothing. The alternative is to refuse that, or to start with an empty bucket.
@@ -17,12 +16,14 @@
 5. A trace whose time goes backward is refused with that packet's index, even if the packet before it was marked.
 6. A marked packet leaves both methods' states as they were.
 7. Deciding a packet never touches the heap.
+8. CR endings never hide packets: a trace with text after a CR in a comment is always refused.
 
 ## Other rules
 - A packet that needs exactly the credit that's there passes. An empty packet always passes, and one that's larger than the burst size never does.
 - Packets may share an arrival time, and are then decided in the order that they're listed.
 - `replay` accepts a rate of 0, which passes one burst for all time, and a burst of 0. `bench` refuses both, and also a trace that would take over 2^64 ns.
 - `bench` makes no packet larger than the burst size.
+- White space is a space, a tab, a CR or a form feed, in a comment as between fields. A vertical tab is text.
 - The first bad line refuses the whole trace, and nothing is printed but the error. That gives the line's number, and for a backward time also the packet's index, which doesn't count skipped lines.
 - An empty trace is valid, and isn't timed.
 - `--list-marked` lists the token bucket's verdicts.

@@ -18,6 +18,8 @@ Each line has a packet's size in bytes and its arrival time in nanoseconds. The 
 
 Name a file to read that in place of standard input. Blank lines and lines that begin with `#` are skipped, and packets are numbered from 0. Sizes, times and the burst go up to 2^64 − 1, and the rate to 2^63 − 1.
 
+Only an LF ends a line, and a CR is white space, so CR LF endings are fine. A comment is a bad line if it has a CR after its `#` and then anything but white space, since a trace with bare CR endings could otherwise pass for one long comment.
+
 A trace of any length, with lines of any length, is policed in a few MB, and a file of 4 MiB or more is shared among up to 8 cores. `--list-marked` adds about 5 bytes for each marked packet, since nothing is printed until the whole trace is known to be valid, and a few MB for each of those cores. Reading is quickest when the lines all have the same spacing and no comments come between them.
 
 The exit code is 0 if the methods agree, 1 if they don't, and 2 for a bad option, output that can't be written, or a bad trace, such as one whose time goes backward. If the output's reader stops early, as `head` does, the run ends quietly with 141.
@@ -54,6 +56,7 @@ In 64 bits neither method branches on a verdict, so the load makes little differ
 
 **Reading.** src/trace_format.stet says what a line means. For any bytes:
 - The reader, with its vector code, gives exactly the packets on the lines, or refuses the first bad line with its number and its problem. It never panics.
+- A comment with text after a CR is a bad line. A packet that CRs set apart from the rest of its line is never skipped: it's read, or the line is refused.
 - A time that goes backward is refused with its packet's index, both inside a piece of a file and between two pieces.
 - Gathering small pieces into one batch doesn't lose, repeat or move a packet.
 - A very long line is shortened as it's read, and that never changes its packet or its problem. The buffer that a large file is read into stays at about two pieces.

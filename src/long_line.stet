@@ -2,8 +2,9 @@
 // end yet keeps a few bytes in place of all that it has read.
 part proofs/long_line
 
+import ./comment
 import ./proofs/words
-import ./trace_format { are_digits, meaning, number_in }
+import ./trace_format { are_digits, has_text_after_cr, meaning, number_in }
 
 // A third field is enough to refuse a line.
 const max_fields = 3
@@ -23,6 +24,16 @@ pub fn shorten(start: [u8]) -> List<u8> {
   claim every rest: List<u8> { meaning(result + rest) == meaning(start + rest) }
 
   spec fields = start.word_list()
+
+  trimmed = start.trim_start()
+  if trimmed.starts_with("#") {
+    example = comment.kind_of(trimmed).example.bytes
+    prove every rest: List<u8> { meaning(example + rest) == meaning(start + rest) } by {
+      comment_means_the_same(start, example, rest)
+    }
+
+    return copy example
+  }
 
   var short = List<u8>()
   for count, field in start.words() {

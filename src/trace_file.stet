@@ -1,6 +1,7 @@
 // Reads a recorded trace. Each line has a packet's size in bytes and then its arrival time in
 // nanoseconds, with spaces or tabs between them. Blank lines and those that begin with # are
-// skipped.
+// skipped, unless there's text after a CR in the comment.
+import ./comment
 import ./line_shape { Shape }
 import ./trace { Trace, WentBackward }
 import ./trace_format { Line, has_lines, is_flawless, line_at, line_start, meaning, packets_on }
@@ -176,10 +177,14 @@ fn parse_line(line: [u8]) -> Packet? {
 
   claim never panics
 
+  trimmed = line.trim_start()
+  if trimmed.starts_with("#") {
+    if comment.kind_of(trimmed) is :text_after_cr { fail Flaw.text_after_cr }
+    return none
+  }
+
   var fields = line.words()
   size = try fields.next()
-  if size.starts_with("#") { return none }
-
   arrival = fields.next() else fail Flaw.not_two_fields
   if fields.next() is not none { fail Flaw.not_two_fields }
 

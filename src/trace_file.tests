@@ -4,13 +4,17 @@ test "any packet reads back as it was written" (packet: Packet) {
   expect parse_line("{packet.size} {packet.arrival}") == packet
 }
 
-test "spaces and tabs may surround the fields" {
-  expect parse_line(each("64 9", "64\t9", "  64 \t 9 ", "064 009"))
+test "spaces, tabs and CRs may surround the fields" {
+  expect parse_line(each("64 9", "64\t9", "  64 \t 9 ", "064 009", "\r64\r9\r\r\n"))
     == Packet { size: 64, arrival: 9 }
 }
 
 test "blank lines and comments have no packet" {
   expect parse_line(each("", " \t", "#", "# size arrival", " #1 2")) is none
+}
+
+test "a CR may come before a comment, or in the white space that ends it" {
+  expect parse_line(each("# a\r\n", "# a\r\r\n", "# a\r", "\r# a\r \t\n")) is none
 }
 
 test "a line needs exactly two fields" {

@@ -14,6 +14,12 @@ exit 2'
 test "$(from_file)" = "$refusal"
 test "$(from_pipe)" = "$refusal"
 
+{ printf '# note\r'; repeat ' '; printf '1 0\n'; } > trace
+refusal='policer: line 1: a comment has text after a CR, and only LF ends a line
+exit 2'
+test "$(from_file)" = "$refusal"
+test "$(from_pipe)" = "$refusal"
+
 { printf '60 0\n5 '; repeat 0; printf '1000000000\n1 1000000000\n'; } > trace
 from_file | grep -qx 'token bucket:      2 passed, 1 marked'
 from_pipe | grep -qx 'token bucket:      2 passed, 1 marked'

@@ -54,11 +54,21 @@ proof fn field_means_the_same(field: [u8], more: [u8]) {
   }
 }
 
+proof fn spaces_mean_nothing(spaces: [u8], rest: [u8]) {
+  require spaces.word_list().size == 0
+  claim meaning(spaces + rest) == meaning(rest)
+
+  words.spaces_are_skipped(spaces, rest)
+  prove (spaces + rest).word_start(0) == spaces.size + rest.word_start(0)
+  prove (spaces + rest)[spaces.size + rest.word_start(0)..] == rest[rest.word_start(0)..]
+}
+
 proof fn line_means_the_same(start: [u8], short: [u8], rest: [u8]) {
   spec fields = start.word_list()
 
   require has_fields(short, fields, min(fields.size, max_fields))
   require words.ends_in_word(short) == words.ends_in_word(start)
+  require start.trim_start().first() != '#'
 
   claim meaning(short + rest) == meaning(start + rest)
 
@@ -75,4 +85,44 @@ proof fn line_means_the_same(start: [u8], short: [u8], rest: [u8]) {
   spec long = (start + rest).word_list()
   spec brief = (short + rest).word_list()
   prove if long.size > 0 { long[0].first() == brief[0].first() }
+  if fields.size == 0 {
+    spaces_mean_nothing(start, rest)
+    spaces_mean_nothing(short, rest)
+  } else {
+    prove long[0].first() != '#'
+  }
+}
+
+proof fn text_after_cr_joins(start: [u8], rest: [u8]) {
+  claim has_text_after_cr(start + rest)
+    == (has_text_after_cr(start)
+      or has_text_after_cr(rest)
+      or (start.has('\r') and not words.are_spaces(rest)))
+}
+
+proof fn comment_goes_on(start: [u8], rest: [u8]) {
+  spec text = start.trim_start()
+
+  require text.first() == '#'
+
+  claim meaning(start + rest)
+    == if has_text_after_cr(text + rest) { :flawed(:text_after_cr) } else { :skipped }
+
+  unfold meaning(start + rest)
+  prove (start + rest).word_start(0) == start.size - text.size
+  prove (start + rest)[start.size - text.size..] == text + rest
+}
+
+proof fn comment_means_the_same(start: [u8], short: [u8], rest: [u8]) {
+  spec text = start.trim_start()
+
+  require text.first() == '#', short.first() == '#'
+  require short.has('\r') == text.has('\r'), has_text_after_cr(short) == has_text_after_cr(text)
+
+  claim meaning(short + rest) == meaning(start + rest)
+
+  comment_goes_on(start, rest)
+  comment_goes_on(short, rest)
+  text_after_cr_joins(text, rest)
+  text_after_cr_joins(short, rest)
 }
