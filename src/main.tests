@@ -143,6 +143,24 @@ test "bench has a row for each load" with scenarios {
   })
 }
 
+fn marked_nothing(trace: Str) -> Text {
+  "policer: the {trace} trace marked nothing: use more --packets or a smaller --burst\n"
+}
+
+test "bench warns of an overloaded or saturating trace that marked nothing" with scenarios {
+  with_tool(() => {
+    for (burst, warnings) in [
+      (125_000, marked_nothing("overloaded") + marked_nothing("saturating")),
+      (62_500, marked_nothing("overloaded")),
+      (15_000, ""),
+    ] {
+      outcome = run_command("bench --packets 100 --burst {burst}")
+      expect outcome.stderr == warnings
+      expect outcome.exit_code == 0 and outcome.stdout.lines().size == 7
+    }
+  })
+}
+
 test "bench refuses traces that can't be made" with scenarios {
   with_tool(() => {
     expect run_command("bench --rate 0")
