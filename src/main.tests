@@ -161,6 +161,22 @@ test "bench warns of an overloaded or saturating trace that marked nothing" with
   })
 }
 
+test "just the rows that offer over 100% and show no marks get a warning" (burst: u8, seed: u8)
+    with scenarios {
+  with_tool(() => {
+    outcome = run_command("bench --packets 100 --burst {400 * (1 + Int(burst))} --seed {seed}")
+    var warnings = ""
+    for row in outcome.stdout.lines()[2..] {
+      [trace, load, marked, ..] = row.words().list() else panic("a row has these columns")
+      if load.trim_suffix("%").to_int() is some(percent) and percent > 100 and marked == "0" {
+        warnings.add(marked_nothing(trace))
+      }
+    }
+
+    expect outcome.stderr == warnings and outcome.exit_code == 0
+  })
+}
+
 test "bench refuses traces that can't be made" with scenarios {
   with_tool(() => {
     expect run_command("bench --rate 0")
