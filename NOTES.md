@@ -6,7 +6,6 @@
 - **Is one timed pass over a long trace enough?** SPEC.md doesn't say how long to measure, and the tuning ticket counts the whole run's time. So a long trace is timed on the pass that gives its verdicts, and isn't repeated. The times vary more from run to run than those of a longer measurement would.
 - **Should a line's length be limited?** No line is refused for its length, so input that never ends a line, such as /dev/zero, is read until it's stopped. A limit would refuse that at once, along with any longer comment.
 - **Should a very short trace be timed?** It is, and under about 100 packets the cost of starting each pass shows in its times: one packet gets about ten times a long trace's figure. The alternative is to say that it's too short to measure.
-- **Should `bench` refuse a trace that's too short for its burst?** It doesn't. With `--burst 3000000000`, the default 100,000 packets never empty the bucket, so even the saturating row marks nothing. The alternative is to refuse that, or to start with an empty bucket.
 
 ## Rules that must always hold
 1. The token bucket and the arrival-time test give every packet the same verdict.
@@ -22,6 +21,7 @@
 - A packet that needs exactly the credit that's there passes. An empty packet always passes, and one that's larger than the burst size never does.
 - Packets may share an arrival time, and are then decided in the order that they're listed.
 - `replay` accepts a rate of 0, which passes one burst for all time, and a burst of 0. `bench` refuses both, and also a trace that would take over 2^64 ns.
+- `bench` warns by the token bucket's marks, which the table shows, and only once the table has been written.
 - `bench` makes no packet larger than the burst size.
 - White space is a space, a tab, a CR or a form feed, in a comment as between fields. A vertical tab is text.
 - The first bad line refuses the whole trace, and nothing is printed but the error. That gives the line's number, and for a backward time also the packet's index, which doesn't count skipped lines.

@@ -36,6 +36,10 @@ The exit code is 0 if the methods agree, 1 if they don't, and 2 for a bad option
     overloaded   200%   36305              0  1.88 ns       1.63 ns  arrival-time test, 1.15x
     saturating  1000%   74576              0  1.92 ns       1.64 ns  arrival-time test, 1.15x
 
+With a large burst, a trace may be too short to empty the bucket, and its row then times passing traffic alone. If that happens to the overloaded or the saturating trace, a line on standard error says so after the table, and the exit code doesn't change:
+
+    policer: the saturating trace marked nothing: use more --packets or a smaller --burst
+
 ## How the methods are timed
 Each method decides the packets one after another, on one core at a time, with the packets in that core's cache. A time is the median of several rounds, and the ratio compares the methods round by round.
 - **A long trace is timed as it's policed,** in laps of up to 2,048 packets. Packets that are far apart in a file are gathered first, so that the laps are long enough to time. Every packet is timed once under each method. The laps are dealt out in turn to up to 100 rounds. With only a lap or two in a round, the median is that of the trace's usual stretch, and not its mean.
@@ -73,7 +77,7 @@ These are only tested:
 - Reading the options, and passing the contract to the methods.
 - Cutting the input into pieces of whole lines, that each piece is read once and in order, and the memory that a stream takes. A whole run's memory was measured by hand.
 - Handing each piece from step to step, which is also simulated with the cores in many orders, and gathering the batches' listings and disagreements.
-- Wording the summary, the table and the errors, and writing them out. The summary's marked count is the packets less the passes.
+- Wording the summary, the table, the warnings and the errors, and writing them out. The summary's marked count is the packets less the passes.
 - Generating traces, against a plain generator, and timing.
 
 Since the real methods never disagree, the report of a disagreement and exit code 1 are tested by giving them different burst sizes. Both methods are also tested against a plain model, a nanosecond either side of rounding boundaries.

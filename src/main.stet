@@ -100,6 +100,8 @@ fn report_bench(contract: Contract, packets: Int, outcomes: [Outcome]) -> u8 {
     add(disagreements)
   })
 
+  for warning in report.load_warnings(rows).lines() { io.print_error(warning) }
+
   exit_code(outcomes)
 }
 

@@ -139,6 +139,7 @@ test "bench has a row for each load" with scenarios {
         saturating  1000%       0              0  0.00 ns       0.00 ns  too quick to measure
 
         """,
+      stderr: marked_nothing("overloaded") + marked_nothing("saturating"),
     }
   })
 }

@@ -62,6 +62,19 @@ pub fn load_table(rows: [Row]) -> Text {
   unicode.format_table(cells, [:left, :right, :right, :right, :right, :right])
 }
 
+// A trace that offers more than the contract's rate is there to time the methods as they mark.
+pub fn load_warnings(rows: [Row]) -> Text {
+  var lines = ""
+  for row in rows {
+    if row.load.percent > 100 and row.tally.bucket_passed == row.tally.packets {
+      lines.add("policer: the {row.load.name} trace marked nothing: ")
+      lines.add("use more --packets or a smaller --burst\n")
+    }
+  }
+
+  lines
+}
+
 fn winner(speeds: Speeds) -> Text {
   match speeds.schedule_is {
     :faster(ratio) => "arrival-time test, {ratio.to_fixed(2)}x"
