@@ -75,6 +75,48 @@ test "an empty trace has nothing to mark or to time" with scenarios {
   })
 }
 
+const untimed = "times:             too few packets to measure (under 100)\n"
+
+// What `replay` prints before the times, when the methods agree.
+fn counts(passed: Int, marked: Int) -> Text {
+  """
+    packets:           {passed + marked}
+    token bucket:      {passed} passed, {marked} marked
+    arrival-time test: {passed} passed, {marked} marked
+    disagreements:     0
+
+    """
+}
+
+test "a trace of under 100 packets isn't timed" with scenarios {
+  with_tool(() => {
+    command = "replay --rate 3 --burst 2 --list-marked"
+    expect run_command(command, input: "2 0\n1 333333333\n1 333333334\n") == CommandResult {
+      stdout: "marked packet 1 (1 B at 333333333 ns)\n" + counts(2, 1) + untimed,
+    }
+
+    expect run_command("replay --rate 3 --burst 2", input: "# nothing was captured\n")
+      == CommandResult { stdout: counts(0, 0) + untimed }
+
+    var trace = "# 99 packets on 101 lines\n\n"
+    for index in 0..99 { trace.add("1000 {4000 * index}\n") }
+    scenarios.write_file("short", trace)
+    expect run_command("replay short --rate 125000000 --burst 3000")
+      == CommandResult { stdout: counts(52, 47) + untimed }
+  })
+}
+
+test "lines may end in CR LF or CR CR LF, and the last in CR" with scenarios {
+  with_tool(() => {
+    trace = "# size time\r\n1500 0\r\r\n# twice\r\r\n\r# padded\r \t\n"
+      + "1500 1499999999\r\n1500 1500000000\r\n# end\r"
+    expect run_command("replay --list-marked --rate 1000 --burst 1500", input: trace)
+      == CommandResult {
+        stdout: "marked packet 1 (1500 B at 1499999999 ns)\n" + counts(2, 1) + untimed,
+      }
+  })
+}
+
 // Neither method remembers a marked packet, so neither could notice this by itself.
 test "time may not go backward, even from a marked packet" with scenarios {
   with_tool(() => {
@@ -178,13 +220,21 @@ test "just the rows that offer over 100% and show no marks get a warning" (burst
   })
 }
 
+test "bench refuses a trace that's too short to time" with scenarios {
+  with_tool(() => {
+    for packets in [0, 1, 99] {
+      expect run_command("bench --packets {packets}")
+        == refusal("--packets must be 100 to 281474976710656 (see --help)")
+    }
+  })
+}
+
 test "bench refuses traces that can't be made" with scenarios {
   with_tool(() => {
     expect run_command("bench --rate 0")
       == refusal("a load can't be made for a rate or a burst of 0")
     expect run_command("bench --rate 1 --packets 300000")
       == refusal("at this rate, that many packets would take over 2^64 ns")
-    expect run_command("bench --packets 0").exit_code == 2
   })
 }
 
