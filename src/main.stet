@@ -69,6 +69,7 @@ fn exit_code(outcomes: [Outcome]) -> u8 {
 // Returns the exit code.
 fn report_replay(replayed: Replayed) -> u8 {
   claim if succeeds { is_exit_code_for(result, [replayed.outcome]) }
+  claim before report.times(_) { replayed.outcome.tally.packets >= 100 }
 
   print_marked(replayed.marked)
   io.with_stdout(add => {
@@ -82,6 +83,9 @@ fn report_replay(replayed: Replayed) -> u8 {
 // Returns the exit code.
 fn report_bench(contract: Contract, packets: Int, outcomes: [Outcome]) -> u8 {
   claim if succeeds { is_exit_code_for(result, outcomes) }
+  claim before report.load_table(shown) {
+    every row in shown { row.tally.packets >= 100 }
+  }
 
   var rows = List<report.Row>(), disagreements = ""
   for lane, outcome in outcomes {

@@ -77,6 +77,14 @@ test "an empty trace has nothing to mark or to time" with scenarios {
 
 const untimed = "times:             too few packets to measure (under 100)\n"
 
+// The simulated clock stands still while the methods run. The scripts in test/ have real times.
+const timed = """
+  token bucket:      0.00 ns per packet
+  arrival-time test: 0.00 ns per packet
+  faster:            too quick to measure
+
+  """
+
 // What `replay` prints before the times, when the methods agree.
 fn counts(passed: Int, marked: Int) -> Text {
   """
@@ -103,6 +111,14 @@ test "a trace of under 100 packets isn't timed" with scenarios {
     scenarios.write_file("short", trace)
     expect run_command("replay short --rate 125000000 --burst 3000")
       == CommandResult { stdout: counts(52, 47) + untimed }
+  })
+}
+
+test "times start at 100 packets, however many lines are skipped" with scenarios {
+  (packets, skipped) = (each(1, 99, 100, 101), each("", "\n# note\n"))
+  with_tool(() => {
+    expect run_command("replay --rate 3 --burst 2", input: "0 7\n{skipped}".repeat(packets))
+      == CommandResult { stdout: counts(packets, 0) + if packets < 100 { untimed } else { timed } }
   })
 }
 

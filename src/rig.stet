@@ -62,8 +62,8 @@ fn Record.add(edit self, batch: Trace, found: [Disagreement]) {
   if edit @short is some(short) { short.append(batch) }
 }
 
-// An empty trace has no speeds.
-pub data Outcome { tally: Tally, speeds: Speeds? }
+pub type Outcome { pub readonly tally: Tally, pub readonly speeds: Speeds? }
+  claim (@speeds is none) == (@tally.packets < 100)
 
 // Call this after a trace's last batch, with the number of packets that were read or made.
 pub fn finish(lane: Size, contract: Contract, packets: Int) -> Outcome {
