@@ -5,7 +5,6 @@
 - **Does the bucket start full?** SPEC.md doesn't say. It does, as in RFC 2697, so a trace may open with a whole burst.
 - **Is one timed pass over a long trace enough?** SPEC.md doesn't say how long to measure, and the tuning ticket counts the whole run's time. So a long trace is timed on the pass that gives its verdicts, and isn't repeated. The times vary more from run to run than those of a longer measurement would.
 - **Should a line's length be limited?** No line is refused for its length, so input that never ends a line, such as /dev/zero, is read until it's stopped. A limit would refuse that at once, along with any longer comment.
-- **Should a very short trace be timed?** It is, and under about 100 packets the cost of starting each pass shows in its times: one packet gets about ten times a long trace's figure. The alternative is to say that it's too short to measure.
 
 ## Rules that must always hold
 1. The token bucket and the arrival-time test give every packet the same verdict.
@@ -16,6 +15,7 @@
 6. A marked packet leaves both methods' states as they were.
 7. Deciding a packet never touches the heap.
 8. CR endings never hide packets: a trace with text after a CR in a comment is always refused.
+9. No time is printed for a trace of under 100 packets.
 
 ## Other rules
 - A packet that needs exactly the credit that's there passes. An empty packet always passes, and one that's larger than the burst size never does.
@@ -25,5 +25,5 @@
 - `bench` makes no packet larger than the burst size.
 - White space is a space, a tab, a CR or a form feed, in a comment as between fields. A vertical tab is text.
 - The first bad line refuses the whole trace, and nothing is printed but the error. That gives the line's number, and for a backward time also the packet's index, which doesn't count skipped lines.
-- An empty trace is valid, and isn't timed.
+- An empty trace is valid.
 - `--list-marked` lists the token bucket's verdicts.

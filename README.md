@@ -12,9 +12,13 @@ Each line has a packet's size in bytes and its arrival time in nanoseconds. The 
     token bucket:      2 passed, 1 marked
     arrival-time test: 2 passed, 1 marked
     disagreements:     0
-    token bucket:      8.20 ns per packet
-    arrival-time test: 7.19 ns per packet
-    faster:            arrival-time test, 1.15x
+    times:             too few packets to measure (under 100)
+
+A trace of 100 packets or more, not counting skipped lines, is timed, and its report ends like this:
+
+    token bucket:      2.30 ns per packet
+    arrival-time test: 1.98 ns per packet
+    faster:            arrival-time test, 1.16x
 
 Name a file to read that in place of standard input. Blank lines and lines that begin with `#` are skipped, and packets are numbered from 0. Sizes, times and the burst go up to 2^64 − 1, and the rate to 2^63 − 1.
 
@@ -25,7 +29,7 @@ A trace of any length, with lines of any length, is policed in a few MB, and a f
 The exit code is 0 if the methods agree, 1 if they don't, and 2 for a bad option, output that can't be written, or a bad trace, such as one whose time goes backward. If the output's reader stops early, as `head` does, the run ends quietly with 141.
 
 ## Benchmark from sparse to saturating
-`bench` makes five traces with random (Poisson) arrivals and sizes from 64 to 1,500 bytes. `load` is the rate that a trace offers, as a share of the contract's. It takes `--rate`, `--burst`, `--packets` and `--seed`.
+`bench` makes five traces with random (Poisson) arrivals and sizes from 64 to 1,500 bytes. `load` is the rate that a trace offers, as a share of the contract's. It takes `--rate`, `--burst`, `--packets` (at least 100) and `--seed`.
 
     $ tmp/policer bench
     rate 125000000 B/s, burst 15000 B, 100000 packets a trace, times per packet
@@ -43,7 +47,7 @@ With a large burst, a trace may be too short to empty the bucket, and its row th
 ## How the methods are timed
 Each method decides the packets one after another, on one core at a time, with the packets in that core's cache. A time is the median of several rounds, and the ratio compares the methods round by round.
 - **A long trace is timed as it's policed,** in laps of up to 2,048 packets. Packets that are far apart in a file are gathered first, so that the laps are long enough to time. Every packet is timed once under each method. The laps are dealt out in turn to up to 100 rounds. With only a lap or two in a round, the median is that of the trace's usual stretch, and not its mean.
-- **A trace of up to 131,072 packets is policed again and again,** for about 10 ms a method. For a file of 4 MiB or more, that limit is 16,384. Each pass also starts the method and allocates its list of verdicts, which together are most of the time on a very short trace.
+- **A trace of up to 131,072 packets is policed again and again,** for about 10 ms a method. For a file of 4 MiB or more, that limit is 16,384. Each pass also starts the method and allocates its list of verdicts, which together would be most of the time on a very short trace. So one of under 100 packets isn't timed.
 
 A run is brief, so its times show how busy the machine was at that moment, and the ratio is steadier than they are. Other cores go on reading or generating while a lap is timed. For the quietest figures, set `STET_CORES=1` and use a long trace.
 
@@ -68,6 +72,7 @@ In 64 bits neither method branches on a verdict, so the load makes little differ
 **Results.**
 - The counts of packets and of passes are those of the verdicts, and a batch's disagreements are exactly the packets whose verdicts differ.
 - A batch's listing has a line for each marked packet and no others, in order, with its index, size and time in decimal.
+- A trace has times just when it has 100 packets or more, and neither command words a time for a shorter one.
 - If a run gets to its end with no error, the exit code is 1 if a disagreement was recorded and 0 if none was. A trace that's refused gets no report.
 
 ### Where the proofs stop

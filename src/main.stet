@@ -10,6 +10,7 @@ import ./relay { Relay }
 import ./replay { Replayed }
 import ./report
 import ./rig { Outcome }
+import ./stopwatch
 import ./synthetic { Load }
 import ./trace_file { BadLine }
 import ./traffic { Contract, Rate }
@@ -33,7 +34,7 @@ data Bench {
   seed: Int = 1,                   // the same seed gives the same traces
 }
 
-type PacketCount = Int where 1 <= it <= 1 << 48
+type PacketCount = Int where stopwatch.min_trace <= it <= 1 << 48
 
 Command is cli.Cli
 Bench is cli.Cli
@@ -74,7 +75,10 @@ fn report_replay(replayed: Replayed) -> u8 {
   print_marked(replayed.marked)
   io.with_stdout(add => {
     add(report.summary(replayed.outcome.tally))
-    if replayed.outcome.speeds is some(speeds) { add(report.times(speeds)) }
+    match replayed.outcome.speeds {
+      some(speeds) => add(report.times(speeds))
+      none => add(report.no_times())
+    }
   })
 
   exit_code([replayed.outcome])
@@ -94,7 +98,7 @@ fn report_bench(contract: Contract, packets: Int, outcomes: [Outcome]) -> u8 {
       disagreements.add("{load.name}: {line}\n")
     }
 
-    speeds = outcome.speeds else panic("a trace has at least one packet")
+    speeds = outcome.speeds else panic("--packets is enough to time")
     rows.push(report.Row { load, tally: outcome.tally, speeds })
   }
 

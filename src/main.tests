@@ -15,17 +15,28 @@ const thirds = """
   1 1000000000
   """
 
+const untimed = "times:             too few packets to measure (under 100)\n"
+
 // The simulated clock stands still while the methods run. The scripts in test/ have real times.
-const thirds_summary = """
-  packets:           6
-  token bucket:      4 passed, 2 marked
-  arrival-time test: 4 passed, 2 marked
-  disagreements:     0
+const timed = """
   token bucket:      0.00 ns per packet
   arrival-time test: 0.00 ns per packet
   faster:            too quick to measure
 
   """
+
+// What `replay` prints before the times, when the methods agree.
+fn counts(passed: Int, marked: Int) -> Text {
+  """
+    packets:           {passed + marked}
+    token bucket:      {passed} passed, {marked} marked
+    arrival-time test: {passed} passed, {marked} marked
+    disagreements:     0
+
+    """
+}
+
+const thirds_summary = counts(4, 2) + untimed
 
 fn with_tool(scene: fn()) {
   scenarios.run(main, autostart: false, files: [("thirds", thirds)], scene)
@@ -62,38 +73,11 @@ test "marked packets are listed on request" with scenarios {
 }
 
 test "an empty trace has nothing to mark or to time" with scenarios {
+  input = each("", "# nothing was captured\n")
   with_tool(() => {
-    expect run_command("replay --rate 3 --burst 2", input: "") == CommandResult {
-      stdout: """
-        packets:           0
-        token bucket:      0 passed, 0 marked
-        arrival-time test: 0 passed, 0 marked
-        disagreements:     0
-
-        """,
-    }
+    expect run_command("replay --rate 3 --burst 2", input: input)
+      == CommandResult { stdout: counts(0, 0) + untimed }
   })
-}
-
-const untimed = "times:             too few packets to measure (under 100)\n"
-
-// The simulated clock stands still while the methods run. The scripts in test/ have real times.
-const timed = """
-  token bucket:      0.00 ns per packet
-  arrival-time test: 0.00 ns per packet
-  faster:            too quick to measure
-
-  """
-
-// What `replay` prints before the times, when the methods agree.
-fn counts(passed: Int, marked: Int) -> Text {
-  """
-    packets:           {passed + marked}
-    token bucket:      {passed} passed, {marked} marked
-    arrival-time test: {passed} passed, {marked} marked
-    disagreements:     0
-
-    """
 }
 
 test "a trace of under 100 packets isn't timed" with scenarios {
@@ -102,9 +86,6 @@ test "a trace of under 100 packets isn't timed" with scenarios {
     expect run_command(command, input: "2 0\n1 333333333\n1 333333334\n") == CommandResult {
       stdout: "marked packet 1 (1 B at 333333333 ns)\n" + counts(2, 1) + untimed,
     }
-
-    expect run_command("replay --rate 3 --burst 2", input: "# nothing was captured\n")
-      == CommandResult { stdout: counts(0, 0) + untimed }
 
     var trace = "# 99 packets on 101 lines\n\n"
     for index in 0..99 { trace.add("1000 {4000 * index}\n") }
@@ -185,19 +166,17 @@ test "the contract has to be given, and in range" with scenarios {
 
 test "bench has a row for each load" with scenarios {
   with_tool(() => {
-    // A trace's first packet finds the bucket full, so it always passes.
-    expect run_command("bench --rate 7 --burst 900 --packets 1") == CommandResult {
+    expect run_command("bench --rate 7 --burst 900 --packets 100") == CommandResult {
       stdout: """
-        rate 7 B/s, burst 900 B, 1 packet a trace, times per packet
+        rate 7 B/s, burst 900 B, 100 packets a trace, times per packet
         trace        load  marked  disagreements   bucket  arrival-time  faster
-        sparse         1%       0              0  0.00 ns       0.00 ns  too quick to measure
-        light         50%       0              0  0.00 ns       0.00 ns  too quick to measure
-        matched      100%       0              0  0.00 ns       0.00 ns  too quick to measure
-        overloaded   200%       0              0  0.00 ns       0.00 ns  too quick to measure
-        saturating  1000%       0              0  0.00 ns       0.00 ns  too quick to measure
+        sparse         1%       1              0  0.00 ns       0.00 ns  too quick to measure
+        light         50%      14              0  0.00 ns       0.00 ns  too quick to measure
+        matched      100%      28              0  0.00 ns       0.00 ns  too quick to measure
+        overloaded   200%      47              0  0.00 ns       0.00 ns  too quick to measure
+        saturating  1000%      76              0  0.00 ns       0.00 ns  too quick to measure
 
         """,
-      stderr: marked_nothing("overloaded") + marked_nothing("saturating"),
     }
   })
 }
@@ -302,20 +281,20 @@ test "cores that race print the batches in order" {
 }
 
 // The real methods never disagree, so here the schedule may be given another burst size. The trace
-// is three batches, each of one packet.
+// is 100 batches, each of one packet, and all but the first three packets are empty.
 fn rigged_outcome(schedule_burst: u64) -> Outcome {
   contract = Contract { rate: 0, burst: 2 }
   with Buckets = rig.buckets(1, contract),
       Schedules = rig.schedules(1, Contract { ..contract, burst: schedule_burst }),
-      Records = rig.records(1, 3) {
+      Records = rig.records(1, 100) {
     var batch = Trace()
-    for number in 0..3 {
+    for number in 0..100 {
       batch.restart(batch.end())
-      batch.add(Packet { size: 1, arrival: u64(10 * number) })
+      batch.add(Packet { size: if number < 3 { 1 } else { 0 }, arrival: u64(10 * number) })
       _ = rig.police(0, number, batch)
     }
 
-    rig.finish(0, contract, 3)
+    rig.finish(0, contract, 100)
   }
 }
 
@@ -330,9 +309,9 @@ test "replay reports a disagreement, and exits with 1" with scenarios {
     CommandResult {
       exit_code: 1,
       stdout: """
-        packets:           3
-        token bucket:      2 passed, 1 marked
-        arrival-time test: 1 passed, 2 marked
+        packets:           100
+        token bucket:      99 passed, 1 marked
+        arrival-time test: 98 passed, 2 marked
         disagreements:     1
         disagreement on packet 1 (1 B at 10 ns): the token bucket passes it, and the arrival-time test marks it
         token bucket:      0.00 ns per packet
@@ -346,7 +325,7 @@ test "replay reports a disagreement, and exits with 1" with scenarios {
 
 test "so does bench, if just one trace has one" with scenarios {
   run_report(
-    () => report_bench(Contract { rate: 0, burst: 2 }, 3, [
+    () => report_bench(Contract { rate: 0, burst: 2 }, 100, [
       rigged_outcome(2),
       rigged_outcome(3),
       rigged_outcome(2),
@@ -356,7 +335,7 @@ test "so does bench, if just one trace has one" with scenarios {
     CommandResult {
       exit_code: 1,
       stdout: """
-        rate 0 B/s, burst 2 B, 3 packets a trace, times per packet
+        rate 0 B/s, burst 2 B, 100 packets a trace, times per packet
         trace    load  marked  disagreements   bucket  arrival-time  faster
         sparse     1%       1              0  0.00 ns       0.00 ns  too quick to measure
         light     50%       1              1  0.00 ns       0.00 ns  too quick to measure

@@ -34,9 +34,12 @@ pub fn times(speeds: Speeds) -> Text {
     + "faster:            {winner(speeds)}\n"
 }
 
+pub fn no_times() -> Text {
+  "times:             too few packets to measure (under {stopwatch.min_trace})\n"
+}
+
 pub fn bench_heading(contract: Contract, packets: Int) -> Text {
-  noun = if packets == 1 { "packet" } else { "packets" }
-  "rate {contract.rate} B/s, burst {contract.burst} B, {packets} {noun} a trace, times per packet\n"
+  "rate {contract.rate} B/s, burst {contract.burst} B, {packets} packets a trace, times per packet\n"
 }
 
 // The results for one generated trace.

@@ -74,7 +74,7 @@ pub fn finish(lane: Size, contract: Contract, packets: Int) -> Outcome {
   (bucket, schedule) = (relay.finish(Buckets, lane), relay.finish(Schedules, lane))
   tally = Tally.of(bucket, schedule, disagreements)
   if tally.packets != packets { panic("every packet is policed") }
-  if tally.packets == 0 { return Outcome { tally, speeds: none } }
+  if tally.packets < stopwatch.min_trace { return Outcome { tally, speeds: none } }
 
   speeds = match short {
     some(whole) => stopwatch.time_repeatedly(contract, whole)

@@ -11,6 +11,9 @@ import ./traffic { Contract }
 // arrival-time test compares with the bucket.
 pub data Speeds { bucket_ns: F64, schedule_ns: F64, schedule_is: timing.Comparison }
 
+// With fewer packets, the cost of starting each pass would show in the times.
+pub const min_trace = 100
+
 // The most packets in a lap. Reading the clock adds under 1% to so many.
 const lap_size = 2048
 

@@ -36,6 +36,6 @@ test "$(cat err)" = "$(warning overloaded)"
 
 # Output that's lost is an error, and isn't mistaken for a disagreement.
 code=0
-"$PROGRAM" bench --packets 1 > /dev/full 2> err || code=$?
+"$PROGRAM" bench --packets 100 > /dev/full 2> err || code=$?
 test "$code" = 2
 grep -q 'standard output' err
