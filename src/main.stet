@@ -121,6 +121,12 @@ fn main() -> u8 {
   // A trace that's refused gets no report.
   claim if replay.run failed _ { result == 2 and report_replay never called }
 
+  // All output goes through with_stdout, which fails if it's lost. Any that cli printed would end
+  // the run with 101 instead.
+  claim never uses Console except [io.with_stdout, cli.read, cli.report]
+  claim before cli.read<Command>(_, _, _, _, prints_help) { not prints_help }
+  claim before cli.report(stop) { stop.reason is not :help }
+
   command = cli.read<Command>("policer") catch e { return cli.report(e) }
   match command {
     :replay(Replay { file, rate, burst, list_marked }) => {
