@@ -26,7 +26,7 @@ Only an LF ends a line, and a CR is white space, so CR LF endings are fine. A co
 
 A trace of any length, with lines of any length, is policed in a few MB, and a file of 4 MiB or more is shared among up to 8 cores. `--list-marked` adds about 5 bytes for each marked packet, since nothing is printed until the whole trace is known to be valid, and a few MB for each of those cores. Reading is quickest when the lines all have the same spacing and no comments come between them.
 
-The exit code is 0 if the methods agree, 1 if they don't, and 2 for a bad option, output that can't be written, or a bad trace, such as one whose time goes backward. If the output's reader stops early, as `head` does, the run ends quietly with 141.
+The exit code is 0 if the methods agree, 1 if they don't, and 2 for a bad option, output that can't be written (help included), or a bad trace, such as one whose time goes backward. If the output's reader stops early, as `head` does, the run ends quietly with 141.
 
 ## Benchmark from sparse to saturating
 `bench` makes five traces with random (Poisson) arrivals and sizes from 64 to 1,500 bytes. `load` is the rate that a trace offers, as a share of the contract's. It takes `--rate`, `--burst`, `--packets` (at least 100) and `--seed`.

@@ -113,6 +113,13 @@ fn report_bench(contract: Contract, packets: Int, outcomes: [Outcome]) -> u8 {
   exit_code(outcomes)
 }
 
+fn print_help(lines: [LogLine]) {
+  io.with_stdout(add => for line in lines { add(line.unquoted() + "\n") })
+}
+
+// Returns the exit code.
+fn report_io_error(error: io.Error) -> u8 { io.report(2, "policer: {error}") }
+
 fn main() -> u8 {
   // Unless it ends in an error, the exit code says whether a disagreement was found.
   claim result == 2 or every replay.run returned found { is_exit_code_for(result, [found.outcome]) }
@@ -127,7 +134,13 @@ fn main() -> u8 {
   claim before cli.read<Command>(_, _, _, _, prints_help) { not prints_help }
   claim before cli.report(stop) { stop.reason is not :help }
 
-  command = cli.read<Command>("policer") catch e { return cli.report(e) }
+  command = cli.read<Command>("policer", prints_help: false) catch e {
+    if e.reason is not :help { return cli.report(e) }
+
+    print_help(e.help) catch error { return report_io_error(error) }
+    return 0
+  }
+
   match command {
     :replay(Replay { file, rate, burst, list_marked }) => {
       request = replay.Request { contract: Contract { rate, burst }, list_marked }
@@ -142,7 +155,7 @@ fn main() -> u8 {
       BadLine(bad) => io.report(2, "policer: line {bad.number}: {bad.problem}")
       synthetic.Impossible(reason) => io.report(2, "policer: {reason.message}")
       relay.Abandoned(_) => panic("a core gives up only after another has failed")
-      io.Error(error) => io.report(2, "policer: {error}")
+      io.Error(error) => report_io_error(error)
     }
   }
 }

@@ -149,6 +149,21 @@ test "a comment with text after a CR is a bad line" with scenarios {
   })
 }
 
+test "help is printed line for line" with scenarios {
+  with_tool(() => {
+    expect run_command("--help") == CommandResult {
+      stdout: """
+        usage: policer COMMAND
+        Compares a token bucket with a theoretical-arrival-time test.
+          replay [FILE]  police a recorded trace, which has a line "SIZE ARRIVAL_NS" for each packet
+          bench          police generated traces, from sparse to saturating
+          -h, --help
+
+        """,
+    }
+  })
+}
+
 test "the contract has to be given, and in range" with scenarios {
   with_tool(() => {
     for contract in [
