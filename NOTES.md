@@ -1,10 +1,7 @@
 # Notes
 
 ## Open questions
-- **Which column comes first?** SPEC.md gives no trace format. A line is a size and then an arrival time, in the order that SPEC.md names them.
-- **Does the bucket start full?** SPEC.md doesn't say. It does, as in RFC 2697, so a trace may open with a whole burst.
-- **Is one timed pass over a long trace enough?** SPEC.md doesn't say how long to measure, and the tuning ticket counts the whole run's time. So a long trace is timed on the pass that gives its verdicts, and isn't repeated. The times vary more from run to run than those of a longer measurement would.
-- **Should a line's length be limited?** No line is refused for its length, so input that never ends a line, such as /dev/zero, is read until it's stopped. A limit would refuse that at once, along with any longer comment.
+None.
 
 ## Rules that must always hold
 1. The token bucket and the arrival-time test give every packet the same verdict.
@@ -18,6 +15,7 @@
 9. No time is printed for a trace of under 100 packets.
 
 ## Other rules
+- The bucket starts full, so a trace may open with a whole burst.
 - A packet that needs exactly the credit that's there passes. An empty packet always passes, and one that's larger than the burst size never does.
 - Packets may share an arrival time, and are then decided in the order that they're listed.
 - `replay` accepts a rate of 0, which passes one burst for all time, and a burst of 0. `bench` refuses both, and also a trace that would take over 2^64 ns.
@@ -25,5 +23,6 @@
 - `bench` makes no packet larger than the burst size.
 - White space is a space, a tab, a CR or a form feed, in a comment as between fields. A vertical tab is text.
 - The first bad line refuses the whole trace, and nothing is printed but the error. That gives the line's number, and for a backward time also the packet's index, which doesn't count skipped lines.
+- Input that never ends a line, such as /dev/zero, is read until the run is stopped.
 - An empty trace is valid.
 - `--list-marked` lists the token bucket's verdicts.
