@@ -1,6 +1,5 @@
 // What a recorded trace's text means, a line at a time. Nothing here is built into the program. The
 // readers are proved to follow it.
-import ./proofs/words
 import ./trace_file { Flaw }
 import ./traffic { Packet }
 
@@ -37,14 +36,6 @@ pub proof fn no_cr_hides_a_packet(before: [u8], own_line: [u8], after: [u8]) {
   require meaning(own_line) is :packet(_), after.size == 0 or after[0] == '\r'
 
   claim meaning(line) == meaning(own_line) or meaning(line) is :flawed(_)
-
-  unfold meaning(own_line)
-  unfold meaning(line)
-  words.words_join(before, ['\r'])
-  words.words_join(before + ['\r'], own_line)
-  words.words_join(before + ['\r'] + own_line, after)
-  prove not line[before.size + 1 + own_line.word_start(0)].is_space()
-  prove line[before.size] == '\r'
 }
 
 pub spec fn number_in(field: [u8]) -> u64? {

@@ -57,10 +57,6 @@ proof fn field_means_the_same(field: [u8], more: [u8]) {
 proof fn spaces_mean_nothing(spaces: [u8], rest: [u8]) {
   require spaces.word_list().size == 0
   claim meaning(spaces + rest) == meaning(rest)
-
-  words.spaces_are_skipped(spaces, rest)
-  prove (spaces + rest).word_start(0) == spaces.size + rest.word_start(0)
-  prove (spaces + rest)[spaces.size + rest.word_start(0)..] == rest[rest.word_start(0)..]
 }
 
 proof fn line_means_the_same(start: [u8], short: [u8], rest: [u8]) {
@@ -93,13 +89,6 @@ proof fn line_means_the_same(start: [u8], short: [u8], rest: [u8]) {
   }
 }
 
-proof fn text_after_cr_joins(start: [u8], rest: [u8]) {
-  claim has_text_after_cr(start + rest)
-    == (has_text_after_cr(start)
-      or has_text_after_cr(rest)
-      or (start.has('\r') and not words.are_spaces(rest)))
-}
-
 proof fn comment_goes_on(start: [u8], rest: [u8]) {
   spec text = start.trim_start()
 
@@ -107,12 +96,9 @@ proof fn comment_goes_on(start: [u8], rest: [u8]) {
 
   claim meaning(start + rest)
     == if has_text_after_cr(text + rest) { :flawed(:text_after_cr) } else { :skipped }
-
-  unfold meaning(start + rest)
-  prove (start + rest).word_start(0) == start.size - text.size
-  prove (start + rest)[start.size - text.size..] == text + rest
 }
 
+// All that matters of a comment's start is whether it has a CR, and whether text follows one.
 proof fn comment_means_the_same(start: [u8], short: [u8], rest: [u8]) {
   spec text = start.trim_start()
 
@@ -123,6 +109,4 @@ proof fn comment_means_the_same(start: [u8], short: [u8], rest: [u8]) {
 
   comment_goes_on(start, rest)
   comment_goes_on(short, rest)
-  text_after_cr_joins(text, rest)
-  text_after_cr_joins(short, rest)
 }
