@@ -64,7 +64,7 @@ In 64 bits neither method branches on a verdict, so the load makes little differ
 
 **Reading.** src/trace_format.stet says what a line means. For any bytes:
 - The reader, with its vector code, gives exactly the packets on the lines, or refuses the first bad line with its number and its problem. It never panics.
-- A comment with text after a CR is a bad line. A packet that CRs set apart from the rest of its line is never skipped: it's read, or the line is refused.
+- A comment with text after a CR is a bad line. A packet that comes after a CR, and runs to the next one or to the line's end, is never skipped: it's read, or the line is refused.
 - A time that goes backward is refused with its packet's index, both inside a piece of a file and between two pieces.
 - Gathering small pieces into one batch doesn't lose, repeat or move a packet.
 - A very long line is shortened as it's read, and that never changes its packet or its problem. The buffer that a large file is read into stays at about two pieces.
