@@ -13,6 +13,8 @@ None.
 7. Deciding a packet never touches the heap.
 8. CR endings never hide packets: a trace with text after a CR in a comment is always refused.
 9. No time is printed for a trace of under 100 packets.
+10. `replay` marks nothing with an answer from `fit`, and marks a packet with one less. `fit` says that nothing is enough only when that's so.
+11. `fit` refuses just the traces that `replay` refuses, even if every answer was settled before the bad line.
 
 ## Other rules
 - The bucket starts full, so a trace may open with a whole burst.
@@ -26,3 +28,5 @@ None.
 - Input that never ends a line, such as /dev/zero, is read until the run is stopped.
 - An empty trace is valid.
 - `--list-marked` lists the token bucket's verdicts.
+- The stretch that `fit` blames is found under the contract with one less than the answer, or with the largest value if nothing is enough. It ends at the first packet that's marked, and starts at the last one, up to and including that, which finds the bucket full.
+- A bucket that fills at the very nanosecond when a packet arrives is full for that packet, and one with a burst of 0 is always full.
