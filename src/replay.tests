@@ -1,6 +1,9 @@
+import cores
+import io
 import sim
 import system { FakeDisk }
 import ./comparison { Tally }
+import ./trace { Trace }
 import ./trace_file { BadLine }
 import ./traffic { Packet }
 
@@ -136,11 +139,10 @@ test "cores that race join a file's pieces in order, and notice a time that goes
 
 test "a file that shrinks while it's read is refused" {
   Fs.files["trace"] = copy "1500 5\n".bytes
-  expect from_file(
-    io.open("trace"),
-    20,
+  expect batches.for_each(
+    :large_file(io.open("trace"), 20),
     Sharing { piece_size: 8 },
-    Request { contract, list_marked: false },
+    (_, _) => {},
   ) fails io.Error { reason: :busy, .. }
 }
 

@@ -1,0 +1,107 @@
+// Reads a recorded trace a batch at a time: a large file on several cores, and any other input on
+// one. Every command that takes a trace reads it here, so they all refuse the same ones.
+import cores
+import io
+import ./joining { Progress }
+import ./pieces
+import ./relay { Relay }
+import ./stopwatch
+import ./trace { Trace }
+import ./trace_file
+
+// The sizes are in bytes. A piece and its packets fit in a core's cache, and a smaller file may
+// hold a trace that's short enough to be timed by repeating it. A larger one has as few as
+// `max_repeated` packets only if it's mostly comments, so little memory is spent on that. Pieces
+// are policed together until they have `min_batch` packets, or the times would mostly be the
+// clock's.
+pub data Sharing {
+  piece_size: Size where it > 0 = 256 << 10,
+  min_file_size: Size = 4 << 20,
+  max_repeated: Size = stopwatch.max_short_trace / 8,
+  min_batch: Size = stopwatch.min_batch,
+}
+
+pub type Input = stream(io.Reader) | large_file(io.File, size: Size)
+
+// Opens standard input if there's no path.
+pub fn open(path: Path?, sharing: Sharing) -> Input {
+  file = if path is some(named) {
+    io.open(named)
+  } else {
+    io.open_stdin() else return :stream(io.stdin())
+  }
+
+  stat = file.stat()
+  if stat.kind is not :file or stat.size < sharing.min_file_size {
+    return :stream(file.into_reader())
+  }
+
+  :large_file(file, stat.size)
+}
+
+// Passes on each batch with its number, counting from 0, and returns how many packets there were.
+// Several cores may call `handle` at once, so it uses a relay for whatever has to go in order.
+pub fn for_each<E: Copy>(
+  take input: Input,
+  sharing: Sharing,
+  handle: concurrent fn(Int, Trace) fails E,
+) -> Size {
+  match take input {
+    :stream(reader) => from_stream(reader, handle)
+    :large_file(file, size) => from_file(file, size, sharing, handle)
+  }
+}
+
+// How many packets of a stream are gathered before they're passed on.
+const batch_size = 1 << 13
+
+fn from_stream<E>(take input: io.Reader, handle: fn(Int, Trace) fails E) -> Size {
+  var batch = Trace(), number = 0, lines = 0
+  pieces.each_from_stream(input, (text, is_last) => {
+    lines = trace_file.add_lines(edit batch, text, lines)
+    if batch.packets.size < batch_size and not is_last { return }
+
+    handle(number, batch)
+    batch.restart(batch.end())
+    number += 1
+  })
+
+  batch.end().index
+}
+
+locked port Reading = Relay<Progress>
+locked port Gathering = Relay<Trace>
+
+fn from_file<E: Copy>(
+  file: io.File,
+  size: Size,
+  sharing: Sharing,
+  handle: concurrent fn(Int, Trace) fails E,
+) -> Size {
+  piece_size = sharing.piece_size
+  count = size.ceil_div(piece_size)
+  workers = relay.cores_for(count)
+  with Reading = relay.new(1, () => Progress()), Gathering = relay.new(1, () => Trace()) {
+    cores.each(workers, core => {
+      var buffer = List<u8>(), batch = Trace()
+      for number in core..count by workers {
+        from = number * piece_size
+        (start, end) =
+          pieces.read_from_file(file, size, from, min(from + piece_size, size), edit buffer)
+        text = buffer[start..end]
+        early = joining.read_early(text, edit batch)
+        relay.in_turn(Reading, 0, number, (edit progress) => progress.join(text, edit batch, early))
+        least = if number == count - 1 { 0 } else { sharing.min_batch }
+        relay.in_turn(
+          Gathering,
+          0,
+          number,
+          (edit held) => joining.gather(edit held, edit batch, least),
+        )
+        handle(number, batch)
+      }
+    })
+
+    relay.finish(Reading, 0).place.index
+  }
+}
