@@ -5,6 +5,8 @@ import cli
 import cores
 import io
 import ./bench
+import ./fit { Fitted }
+import ./fitter { Question }
 import ./marks { Marks }
 import ./relay { Relay }
 import ./replay { Replayed }
@@ -18,6 +20,7 @@ import ./traffic { Contract, Rate }
 // Compares a token bucket with a theoretical-arrival-time test.
 type Command =
   | replay(Replay)  // police a recorded trace, which has a line "SIZE ARRIVAL_NS" for each packet
+  | fit(Fit)        // say what contract a recorded trace needs, and which packets are to blame
   | bench(Bench)    // police generated traces, from sparse to saturating
 
 data Replay {
@@ -26,6 +29,11 @@ data Replay {
   burst: u64,             // the burst size, in bytes
   list_marked: Bool,      // print each marked packet
 }
+
+data Fit {
+  file: cli.FileOrDash?,  // the trace, or standard input if it's left out
+  rate: List<Rate>,       // find the smallest burst size for this rate, in bytes per second
+} where rate.size > 0, "--rate is needed"
 
 data Bench {
   rate: Rate = 125_000_000,        // the contracted rate, in bytes per second
@@ -39,6 +47,7 @@ type PacketCount = Int where stopwatch.min_trace <= it <= 1 << 48
 Command is cli.Cli
 Bench is cli.Cli
 Replay is cli.Cli { file as "FILE" }
+Fit is cli.Cli { file as "FILE" }
 
 locked port Printing = Relay<()>
 
@@ -113,6 +122,16 @@ fn report_bench(contract: Contract, packets: Int, outcomes: [Outcome]) -> u8 {
   exit_code(outcomes)
 }
 
+// Returns the exit code, which is 0 even if nothing is enough.
+fn report_fit(fitted: Fitted) -> u8 {
+  io.with_stdout(add => {
+    add(report.offered(fitted.offered))
+    for (question, answer) in fitted.answers { add(report.answer(question, answer)) }
+  })
+
+  0
+}
+
 fn print_help(lines: [LogLine]) {
   io.with_stdout(add => for line in lines { add(line.unquoted() + "\n") })
 }
@@ -127,6 +146,7 @@ fn main() -> u8 {
 
   // A trace that's refused gets no report.
   claim if replay.run failed _ { result == 2 and report_replay never called }
+  claim if fit.run failed _ { result == 2 and report_fit never called }
 
   // All output goes through with_stdout, which fails if it's lost. Any that cli printed would end
   // the run with 101 instead.
@@ -145,6 +165,9 @@ fn main() -> u8 {
     :replay(Replay { file, rate, burst, list_marked }) => {
       request = replay.Request { contract: Contract { rate, burst }, list_marked }
       report_replay(replay.run(file?.path(), request))
+    }
+    :fit(Fit { file, rate }) => {
+      report_fit(fit.run(file?.path(), rate.map(value => Question.burst_for(value))))
     }
     :bench(Bench { rate, burst, packets, seed }) => {
       contract = Contract { rate, burst }

@@ -156,6 +156,7 @@ test "help is printed line for line" with scenarios {
         usage: policer COMMAND
         Compares a token bucket with a theoretical-arrival-time test.
           replay [FILE]  police a recorded trace, which has a line "SIZE ARRIVAL_NS" for each packet
+          fit [FILE]     say what contract a recorded trace needs, and which packets are to blame
           bench          police generated traces, from sparse to saturating
           -h, --help
 
@@ -177,6 +178,46 @@ test "the contract has to be given, and in range" with scenarios {
       expect outcome.exit_code == 2 and outcome.stdout == ""
     }
   })
+}
+
+fn expect_fit(arguments: Str, input: Str, lines: Str) {
+  with_tool(() => {
+    expect run_command("fit {arguments}", input: input) == CommandResult { stdout: "{lines}\n" }
+  })
+}
+
+test "fit reads a file or standard input, and answers a repeated question twice" with scenarios {
+  expect_fit("--rate 3 --rate 0 --rate 3 {each("thirds", "-", "")}", thirds, """
+    packets:           6
+    offered:           7 B in 1000000000 ns (7 B/s)
+    rate 3 B/s needs burst 4 B: packets 0 to 4 (6 B in 999999999 ns)
+    rate 0 B/s needs burst 7 B: packets 0 to 5 (7 B in 1000000000 ns)
+    rate 3 B/s needs burst 4 B: packets 0 to 4 (6 B in 999999999 ns)
+    """)
+}
+
+test "fit gives no mean rate if no time passes" with scenarios {
+  expect_fit(
+    "--rate 5",
+    "0 7\n1500 7\n",
+    """
+      packets:           2
+      offered:           1500 B in 0 ns
+      rate 5 B/s needs burst 1500 B: packets 1 to 1 (1500 B in 0 ns)
+      """,
+  )
+}
+
+test "fit prints a mean rate of over 2^64 in full" with scenarios {
+  expect_fit(
+    "--rate 0",
+    "18446744073709551615 4\n18446744073709551615 11\n",
+    """
+      packets:           2
+      offered:           36893488147419103230 B in 7 ns (5270498306774157604285714285 B/s)
+      rate 0 B/s has no burst large enough: packets 0 to 1 (36893488147419103230 B in 7 ns)
+      """,
+  )
 }
 
 test "bench has a row for each load" with scenarios {

@@ -14,13 +14,17 @@ type Lane<S: Owned> { turn: Int, state: S?, handed_over: tasks.Notify }
 pub data Abandoned {}
 
 pub fn new<S: Owned>(lanes: Size, start: fn() -> S) -> Relay<S> {
-  Relay {
-    lanes: List.filled_by(lanes, _ => Lane {
-      turn: 0,
-      state: start(),
-      handed_over: tasks.Notify.new(),
-    }),
+  of(List.filled_by(lanes, _ => start()))
+}
+
+// Has a lane for each of the states.
+pub fn of<S: Owned>(take states: List<S>) -> Relay<S> {
+  var lanes = List<Lane<S>>()
+  for state in take states {
+    lanes.push(Lane { turn: 0, state, handed_over: tasks.Notify.new() })
   }
+
+  Relay { lanes }
 }
 
 // With more than this, the steps that go in order would keep the others waiting.

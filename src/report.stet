@@ -1,9 +1,12 @@
 // Words the results. Each function returns whole lines.
+import big { Integer }
 import unicode
 import ./comparison { Tally }
 import ./decimal
+import ./fitter { Answer, Question }
 import ./marks { Marked, Marks }
 import ./stopwatch { Speeds }
+import ./stretch { Offered, Stretch }
 import ./synthetic { Load }
 import ./traffic { Contract, Packet }
 
@@ -36,6 +39,34 @@ pub fn times(speeds: Speeds) -> Text {
 
 pub fn no_times() -> Text {
   "times:             too few packets to measure (under {stopwatch.min_trace})\n"
+}
+
+pub fn offered(total: Offered) -> Text {
+  mean = if mean_rate(total) is some(rate) { " ({rate} B/s)" } else { "" }
+  "packets:           {total.end.index}\n"
+    + "offered:           {total.bytes} B in {total.nanoseconds()} ns{mean}\n"
+}
+
+// In bytes per second, rounded down, or none if no time has passed. It may not fit in 128 bits.
+fn mean_rate(total: Offered) -> Integer? {
+  nanobytes = Integer.from_i128(total.bytes).mul_int(traffic.nanobytes_per_byte)
+  nanobytes.div_rem_floor(Integer.from_i128(total.nanoseconds()))?.quotient
+}
+
+pub fn answer(question: Question, found: Answer) -> Text {
+  (given, sought, unit, enough) = match question {
+    :burst_for(rate) => ("rate {rate} B/s", "burst", "B", "large enough")
+  }
+
+  match found {
+    :zero => "{given} needs {sought} 0 {unit}\n"
+    :needs(least, blame) => "{given} needs {sought} {least} {unit}: {packets_in(blame)}\n"
+    :none_enough(blame) => "{given} has no {sought} {enough}: {packets_in(blame)}\n"
+  }
+}
+
+fn packets_in(blame: Stretch) -> Text {
+  "packets {blame.first} to {blame.last} ({blame.bytes} B in {blame.nanoseconds} ns)"
 }
 
 pub fn bench_heading(contract: Contract, packets: Int) -> Text {
