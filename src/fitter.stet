@@ -1,10 +1,11 @@
 // Takes one of `fit`'s questions through a trace, a batch at a time.
 import ./least_burst { LeastBurst }
+import ./least_rate { LeastRate }
 import ./stretch { Offered, Stretch }
 import ./trace { Trace }
 import ./traffic { Rate }
 
-pub type Question = burst_for(rate: Rate)
+pub type Question = burst_for(rate: Rate) | rate_for(burst: u64)
 
 // The smallest value that marks nothing, and the stretch that rules out one less. If there's no
 // such value, the stretch is the one that rules out the largest.
@@ -15,13 +16,14 @@ pub fn Answer.of(least: u64?, blame: Stretch) -> Answer {
   if value == 0 { :zero } else { :needs(value, blame) }
 }
 
-type Search = burst(LeastBurst)
+type Search = burst(LeastBurst) | rate(LeastRate)
 
 pub type Fitter { search: Search, pub readonly offered: Offered = Offered {} }
 
 pub fn Fitter.new(question: Question) -> Fitter {
   match question {
     :burst_for(rate) => Fitter { search: :burst(LeastBurst(rate)) }
+    :rate_for(burst) => Fitter { search: :rate(LeastRate(burst)) }
   }
 }
 
@@ -33,6 +35,7 @@ pub fn Fitter.add(edit self, batch: Trace) {
     point = @offered.add(packet)
     match edit @search {
       :burst(search) => search.add(point, packet.size)
+      :rate(search) => search.add(point, packet.size)
     }
   }
 }
@@ -40,5 +43,6 @@ pub fn Fitter.add(edit self, batch: Trace) {
 pub fn Fitter.answer(self) -> Answer {
   match @search {
     :burst(search) => search.answer()
+    :rate(search) => search.answer()
   }
 }

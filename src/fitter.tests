@@ -54,12 +54,14 @@ fn plain_blame(contract: Contract, whole: Trace) -> Stretch {
 fn contract_with(question: Question, value: u64) -> Contract {
   match question {
     :burst_for(rate) => Contract { rate, burst: value }
+    :rate_for(burst) => Contract { rate: value, burst }
   }
 }
 
 // The plain version searches by hand, with a replay for each bit of the answer.
-pub fn plain_answer(question: Question, whole: Trace) -> Answer {
-  var too_low = u64(0), enough = u64.max_value()
+fn plain_answer(question: Question, whole: Trace) -> Answer {
+  var too_low = u64(0)
+  var enough = if question is :rate_for(_) { u64.max_value() / 2 } else { u64.max_value() }
   if first_marked(contract_with(question, too_low), whole) is none { return :zero }
   if first_marked(contract_with(question, enough), whole) is not none {
     return :none_enough(plain_blame(contract_with(question, enough), whole))
@@ -92,10 +94,25 @@ test "an answer is the one that replays would find" (question: Question, steps: 
 // Small numbers give many ties, and thirds of a second fall beside the rounding boundaries.
 test "so it is when the trace is full of ties" (value: u8, steps: List<(u8, u8)>) {
   unit = each(1, 333_333_333, 500_000_000)
-  expect_the_plain_answer(
-    :burst_for(value % 12),
-    steps.map(((size, gap)) => (u64(size % 5), u64(gap % 4) * u64(unit))),
-  )
+  small = steps.map(((size, gap)) => (u64(size % 5), u64(gap % 4) * u64(unit)))
+  expect_the_plain_answer(:burst_for(value % 12), small)
+  expect_the_plain_answer(:rate_for(value % 24), small)
+}
+
+// Each packet of the ramp is the start for some rate, and what follows it picks among them.
+test "and when the traffic keeps getting faster" (burst: u16, steps: List<(u8, u8)>) {
+  ramp = List.filled_by(60, i => (u64(3 * i), u64(1_000_000_000)))
+  later = steps.first_items(20).map(((size, gap)) => (8 * u64(size), 40_000_000 * u64(gap)))
+  expect_the_plain_answer(:rate_for(burst % 8000), ramp + later)
+}
+
+test "the highest rate is an answer, and one more isn't" {
+  (highest, second) = (u64.max_value() / 2, u64(1_000_000_000))
+  question = Question.rate_for(highest + 1)
+  expect answer_in_batches(question, trace_of([(highest + 1, 0), (highest, second)]), 2)
+    == :needs(highest, Stretch { first: 0, last: 1, bytes: (1 << 64) - 1, nanoseconds: second })
+  expect answer_in_batches(question, trace_of([(highest + 1, 0), (highest + 1, second)]), 2)
+    == :none_enough(Stretch { first: 0, last: 1, bytes: 1 << 64, nanoseconds: second })
 }
 
 test "the largest burst size is an answer, and one more isn't" {

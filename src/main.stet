@@ -33,7 +33,8 @@ data Replay {
 data Fit {
   file: cli.FileOrDash?,  // the trace, or standard input if it's left out
   rate: List<Rate>,       // find the smallest burst size for this rate, in bytes per second
-} where rate.size > 0, "--rate is needed"
+  burst: List<u64>,       // find the smallest rate for this burst size, in bytes
+} where rate.size > 0 or burst.size > 0, "--rate or --burst is needed"
 
 data Bench {
   rate: Rate = 125_000_000,        // the contracted rate, in bytes per second
@@ -166,8 +167,10 @@ fn main() -> u8 {
       request = replay.Request { contract: Contract { rate, burst }, list_marked }
       report_replay(replay.run(file?.path(), request))
     }
-    :fit(Fit { file, rate }) => {
-      report_fit(fit.run(file?.path(), rate.map(value => Question.burst_for(value))))
+    :fit(Fit { file, rate, burst }) => {
+      questions =
+        rate.map(given => Question.burst_for(given)) + burst.map(given => Question.rate_for(given))
+      report_fit(fit.run(file?.path(), questions))
     }
     :bench(Bench { rate, burst, packets, seed }) => {
       contract = Contract { rate, burst }

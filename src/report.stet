@@ -56,6 +56,7 @@ fn mean_rate(total: Offered) -> Integer? {
 pub fn answer(question: Question, found: Answer) -> Text {
   (given, sought, unit, enough) = match question {
     :burst_for(rate) => ("rate {rate} B/s", "burst", "B", "large enough")
+    :rate_for(burst) => ("burst {burst} B", "rate", "B/s", "high enough")
   }
 
   match found {

@@ -1,0 +1,63 @@
+import cores
+import sim
+import system { FakeDisk }
+import ./replay
+import ./trace_file { BadLine }
+import ./traffic { Contract }
+
+with Fs, Disk, FileInfo, FileControl = FakeDisk.new()
+
+const questions: List<Question> = [
+  :burst_for(400_000_000),
+  :rate_for(3000),
+  :rate_for(0),
+  :burst_for(0),
+]
+
+type Ending = answered(Fitted) | refused(BadLine)
+
+fn ending(sharing: Sharing) -> Ending {
+  :answered(run("trace", questions, sharing) catch BadLine(bad) { return :refused(bad) })
+}
+
+fn replay_refusal() -> BadLine? {
+  request = replay.Request { contract: Contract { rate: 1, burst: 1 }, list_marked: false }
+  _ = replay.run("trace", request) catch BadLine(bad) { return bad }
+  none
+}
+
+test "a file that's cut anywhere is answered as a stream is, or refused as replay refuses it" (
+  lines: u8,
+  pieces: u8,
+) {
+  var text = "", time = 1_799_300_000_000_000_000
+  for _ in 0..lines {
+    time += if Sim.below(400) == 0 { -1 } else { Sim.below(1500) }
+    text.add(match Sim.below(300) {
+      0 => sim.one_of(["bad\n", "#\rhidden\n"])
+      1..=3 => "# note\n"
+      else => "{sim.one_of([64, 576, 1500])} {time}\n"
+    })
+  }
+
+  Fs.files["trace"] = copy text.bytes
+  expected = ending(Sharing {})
+  match expected {
+    :answered(_) => expect replay_refusal() is none
+    :refused(bad) => expect replay_refusal() == bad
+  }
+
+  piece_size = 1 + text.size / (1 + pieces % 8)
+  for min_batch in [0, 50] {
+    expect ending(Sharing { piece_size, min_file_size: 0, min_batch }) == expected
+  }
+}
+
+test "cores that race give each question the batches in order" {
+  Fs.files["trace"] = "1500 5\n1500 6\n# note\n0500 {each(7, 5)}\n1500 8\n".into_bytes()
+  expected = ending(Sharing {})
+  expect cores.count() > 1
+  simulate(only: [], () => {
+    expect ending(Sharing { piece_size: 7, min_file_size: 0, min_batch: 0 }) == expected
+  })
+}
