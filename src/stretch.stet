@@ -1,5 +1,6 @@
 // Stretches of a trace, and what a rate earns over them. A contract marks nothing just if no
 // stretch has more bytes than the burst size plus what the rate earns in its time.
+import u128
 import ./trace { Place }
 import ./traffic { Packet, Rate, nanobytes_per_byte }
 
@@ -39,7 +40,13 @@ const max_earned = i128.max_value() / nanobytes_per_byte
 
 // Whether the rate earns at least that many bytes in that time.
 pub inline fn earns(rate: Rate, nanoseconds: u64, bytes: i128) -> Bool {
-  bytes <= max_earned and bytes * nanobytes_per_byte <= i128(rate) * i128(nanoseconds)
+  // This is the usual case, and its products are quicker.
+  if u64.of(bytes) is some(few) {
+    return not u128.mul_wide(rate, nanoseconds).less(traffic.nanobytes(few))
+  }
+
+  bytes < 0
+    or (bytes <= max_earned and bytes * nanobytes_per_byte <= i128(rate) * i128(nanoseconds))
 }
 
 // Whether the packet at `point` finds the bucket full, if the one at `start` was the last that did
