@@ -3,7 +3,7 @@
 set -eu
 
 for request in --help -h help 'replay --help' 'replay -h' 'help replay' \
-  'bench --help' 'bench --seed 2 -h' 'help bench'; do
+  'fit --help' 'fit --rate 2 -h' 'help fit' 'bench --help' 'bench --seed 2 -h' 'help bench'; do
   "$PROGRAM" $request > out
   grep -q '^usage: policer' out
 
