@@ -1,9 +1,10 @@
 // Takes one of `fit`'s questions through a trace, a batch at a time.
+import ./backlog
 import ./least_burst { LeastBurst }
 import ./least_rate { LeastRate }
 import ./stretch { Offered, Stretch }
-import ./trace { Trace }
-import ./traffic { Rate }
+import ./trace { Trace, is_in_order }
+import ./traffic { Packet, Rate }
 
 pub type Question = burst_for(rate: Rate) | rate_for(burst: u64)
 
@@ -18,7 +19,21 @@ pub fn Answer.of(least: u64?, blame: Stretch) -> Answer {
 
 type Search = burst(LeastBurst) | rate(LeastRate)
 
-pub type Fitter { search: Search, pub readonly offered: Offered = Offered {} }
+spec fn Search.has_seen(self, packets: [Packet]) -> Bool {
+  match self {
+    :burst(search) => search.has_seen(packets)
+    :rate(search) => search.has_seen(packets)
+  }
+}
+
+// `packets` has every packet that it has been given.
+pub type Fitter {
+  search: Search,
+  pub readonly offered: Offered = Offered {},
+  pub readonly packets: ProofOnly<List<Packet>> = proof_only([]),
+}
+  claim is_in_order(@packets) and @offered.is_total_of(@packets)
+  claim @search.has_seen(@packets)
 
 pub fn Fitter.new(question: Question) -> Fitter {
   match question {
@@ -31,11 +46,22 @@ pub fn Fitter.add(edit self, batch: Trace) {
   // The prover can't follow batches from core to core, so this is checked for each one.
   require batch.start == @offered.end
 
-  for packet in batch.packets {
-    point = @offered.add(packet)
+  claim @packets == old @packets + batch.packets
+
+  // This counts packets, and would take centuries to overflow.
+  claim never panics except [Offered.add]
+
+  for i, packet in batch.packets {
+    invariant @packets == old @packets + batch.packets[..i] and is_in_order(@packets)
+    invariant @offered.is_total_of(@packets) and @search.has_seen(@packets)
+
+    spec earlier = @packets
+    point = @offered.add(packet, @packets)
+    @packets = proof_only(@packets + [packet])
+    prove backlog.but_last(@packets) == earlier
     match edit @search {
-      :burst(search) => search.add(point, packet.size)
-      :rate(search) => search.add(point, packet.size)
+      :burst(search) => search.add(point, packet.size, @packets)
+      :rate(search) => search.add(point, packet.size, @packets)
     }
   }
 }
