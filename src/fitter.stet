@@ -3,6 +3,7 @@ import ./backlog
 import ./least_burst { LeastBurst }
 import ./least_rate { LeastRate }
 import ./stretch { Offered, Stretch }
+import ./sufficiency
 import ./trace { Trace, is_in_order }
 import ./traffic { Packet, Rate }
 
@@ -18,6 +19,13 @@ pub fn Answer.of(least: u64?, blame: Stretch) -> Answer {
 }
 
 type Search = burst(LeastBurst) | rate(LeastRate)
+
+spec fn Search.question(self) -> Question {
+  match self {
+    :burst(search) => :burst_for(search.rate)
+    :rate(search) => :rate_for(search.burst)
+  }
+}
 
 spec fn Search.has_seen(self, packets: [Packet]) -> Bool {
   match self {
@@ -35,7 +43,11 @@ pub type Fitter {
   claim is_in_order(@packets) and @offered.is_total_of(@packets)
   claim @search.has_seen(@packets)
 
+pub spec fn Fitter.question(self) -> Question { @search.question() }
+
 pub fn Fitter.new(question: Question) -> Fitter {
+  claim result.question() == question and result.packets.size == 0
+
   match question {
     :burst_for(rate) => Fitter { search: :burst(LeastBurst(rate)) }
     :rate_for(burst) => Fitter { search: :rate(LeastRate(burst)) }
@@ -46,13 +58,14 @@ pub fn Fitter.add(edit self, batch: Trace) {
   // The prover can't follow batches from core to core, so this is checked for each one.
   require batch.start == @offered.end
 
-  claim @packets == old @packets + batch.packets
+  claim @question() == (old self).question() and @packets == old @packets + batch.packets
 
   // This counts packets, and would take centuries to overflow.
   claim never panics except [Offered.add]
 
   for i, packet in batch.packets {
     invariant @packets == old @packets + batch.packets[..i] and is_in_order(@packets)
+    invariant @search.question() == (old self).question()
     invariant @offered.is_total_of(@packets) and @search.has_seen(@packets)
 
     spec earlier = @packets
@@ -67,8 +80,11 @@ pub fn Fitter.add(edit self, batch: Trace) {
 }
 
 pub fn Fitter.answer(self) -> Answer {
+  claim sufficiency.is_right(result, @question(), @packets)
+  claim never panics
+
   match @search {
-    :burst(search) => search.answer()
-    :rate(search) => search.answer()
+    :burst(search) => search.answer(@packets)
+    :rate(search) => search.answer(@packets)
   }
 }

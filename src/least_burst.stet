@@ -3,6 +3,8 @@
 import ./backlog { but_last, fits, is_first_excess, last_full, spot }
 import ./fitter { Answer }
 import ./stretch { Point, Stretch }
+import ./sufficiency
+import ./trace { is_in_order }
 import ./traffic { Packet, Rate, nanobytes_per_byte }
 
 // `start` is the last packet that found the bucket full. `least` is the answer so far, or none if
@@ -47,4 +49,10 @@ pub inline fn LeastBurst.add(edit self, point: Point, size: u64, packets: ProofO
   }
 }
 
-pub fn LeastBurst.answer(self) -> Answer { Answer.of(@least, @blame) }
+pub fn LeastBurst.answer(self, packets: ProofOnly<List<Packet>>) -> Answer {
+  proved require is_in_order(packets) and @has_seen(packets)
+  claim sufficiency.is_right(result, :burst_for(@rate), packets)
+
+  proof sufficiency.least_is_right(:burst_for(@rate), @least, @blame, packets)
+  Answer.of(@least, @blame)
+}

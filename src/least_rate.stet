@@ -5,6 +5,8 @@
 import ./backlog { but_last, ends_full, ends_with, fits, is_first_excess, last_full, spot }
 import ./fitter { Answer }
 import ./stretch { Point, Stretch }
+import ./sufficiency
+import ./trace { is_in_order }
 import ./traffic { Packet, Rate, nanobytes_per_byte }
 
 // The last packet that found the bucket full, at each rate from `from` up to the next Start's. A
@@ -142,7 +144,14 @@ inline fn LeastRate.raise(edit self, point: Point, size: u64, packets: ProofOnly
   }
 }
 
-pub fn LeastRate.answer(self) -> Answer { Answer.of(@starts.first()?.from, @blame) }
+pub fn LeastRate.answer(self, packets: ProofOnly<List<Packet>>) -> Answer {
+  proved require is_in_order(packets) and @has_seen(packets)
+  claim sufficiency.is_right(result, :rate_for(@burst), packets)
+
+  least: u64? = @starts.first()?.from
+  proof sufficiency.least_is_right(:rate_for(@burst), least, @blame, packets)
+  Answer.of(least, @blame)
+}
 
 // One more than the highest rate.
 const beyond: u64 = 1 << 63

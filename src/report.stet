@@ -49,6 +49,13 @@ pub fn offered(total: Offered) -> Text {
 
 // In bytes per second, rounded down, or none if no time has passed. It may not fit in 128 bits.
 fn mean_rate(total: Offered) -> Integer? {
+  spec elapsed = total.end.time - total.first_arrival
+
+  claim (result is none) == (elapsed == 0)
+  claim if result is some(rate) {
+    rate.value() * elapsed <= total.bytes * 1_000_000_000 < (rate.value() + 1) * elapsed
+  }
+
   nanobytes = Integer.from_i128(total.bytes).mul_int(traffic.nanobytes_per_byte)
   nanobytes.div_rem_floor(Integer.from_i128(total.nanoseconds()))?.quotient
 }
