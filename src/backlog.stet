@@ -123,7 +123,6 @@ pub proof fn backlog_is_exact(
       - rate * (point.arrival - start.arrival)
 
   is_since_last_full(rate, but_last(packets))
-  is_since_last_full(rate, packets)
 }
 
 // A larger contract is no worse.

@@ -63,10 +63,8 @@ pub fn Fitter.add(edit self, batch: Trace) {
   // This counts packets, and would take centuries to overflow.
   claim never panics except [Offered.add]
 
-  for i, packet in batch.packets {
-    invariant @packets == old @packets + batch.packets[..i] and is_in_order(@packets)
+  for packet in batch.packets {
     invariant @search.question() == (old self).question()
-    invariant @offered.is_total_of(@packets) and @search.has_seen(@packets)
 
     spec earlier = @packets
     point = @offered.add(packet, @packets)

@@ -116,6 +116,8 @@ inline fn LeastRate.raise(edit self, point: Point, size: u64, packets: ProofOnly
   while @starts.first() is some(start) {
     invariant @burst == old @burst and are_right(@starts, beyond, packets)
     invariant @least() == beyond or fits(@least(), @burst, but_last(packets))
+
+    // The blame is always for the last rate that was dropped, which is one less than the answer.
     invariant @least() == 0 or is_first_excess(@blame, @least() - 1, @burst, packets)
 
     proof backlog.backlog_is_exact(start.from, start.point, point, size, packets)
@@ -131,7 +133,6 @@ inline fn LeastRate.raise(edit self, point: Point, size: u64, packets: ProofOnly
     proof backlog.more_is_enough(start.from, @burst, raised - 1, @burst, but_last(packets))
     proof backlog.more_is_enough(start.from, @burst, raised, @burst, but_last(packets))
     prove (raised - 1) * latest.nanoseconds <= (needed - 1) * latest.nanoseconds
-    prove backlog.backlog(raised - 1, packets) > @burst * nanobytes_per_byte
     prove is_first_excess(latest, raised - 1, @burst, packets)
     if needed < until {
       proof backlog.backlog_is_exact(needed, start.point, point, size, packets)

@@ -69,7 +69,6 @@ pub proof fn replay_agrees(answer: Answer, question: Question, value: u64, repla
   }
 
   spec packets = replayed.packets
-  prove (not replayed.verdicts.has(false)) == passes(replayed.contract, packets, packets.size)
   match answer {
     :zero => more_passes(contract_with(question, 0), replayed.contract, packets)
     :needs(least, _) => if value >= least {

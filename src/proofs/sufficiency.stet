@@ -11,7 +11,6 @@ proof fn credit_is_the_rest(contract: Contract, packets: [Packet], index: Int) {
   claim had - price(packets[index]) == full - backlog.backlog(contract.rate, packets[..index + 1])
   claim had <= full and (had == full) == ends_full(contract.rate, packets[..index + 1])
 
-  prove but_last(packets[..index + 1]) == packets[..index]
   if index > 0 { credit_is_the_rest(contract, packets, index - 1) }
 }
 
@@ -21,7 +20,6 @@ proof fn fits_if_it_passes(contract: Contract, packets: [Packet], count: Int) {
   claim fits(contract.rate, contract.burst, packets[..count]) == passes(contract, packets, count)
 
   if count > 0 {
-    prove but_last(packets[..count]) == packets[..count - 1]
     fits_if_it_passes(contract, packets, count - 1)
     if passes(contract, packets, count - 1) { credit_is_the_rest(contract, packets, count - 1) }
   }
@@ -39,7 +37,6 @@ proof fn last_full_by_credit(contract: Contract, packets: [Packet], index: Int) 
     and credit(contract, packets, start.index) == full
     and every i in start.index + 1..index + 1 { credit(contract, packets, i) < full }
 
-  prove but_last(packets[..index + 1]) == packets[..index]
   credit_is_the_rest(contract, packets, index)
   if index > 0 { last_full_by_credit(contract, packets, index - 1) }
 }
@@ -54,8 +51,6 @@ proof fn first_excess_is_to_blame(
   require is_first_excess(blame, contract.rate, contract.burst, packets[..count])
 
   claim is_to_blame(blame, contract, packets)
-
-  prove but_last(packets[..count]) == packets[..count - 1]
 
   if blame.last == count - 1 {
     fits_if_it_passes(contract, packets, blame.last)
@@ -72,7 +67,6 @@ proof fn more_passes(lesser: Contract, greater: Contract, packets: [Packet]) {
   claim if passes(lesser, packets, packets.size) { passes(greater, packets, packets.size) }
 
   fits_if_it_passes(lesser, packets, packets.size)
-  fits_if_it_passes(greater, packets, packets.size)
   backlog.more_is_enough(lesser.rate, lesser.burst, greater.rate, greater.burst, packets)
 }
 
