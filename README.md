@@ -1,5 +1,5 @@
 # policer
-Polices a packet trace in two ways: with a lazily refilled token bucket, and with a theoretical-arrival-time test (virtual scheduling, or GCRA). It reports any packet on which they disagree, and times both. Both count in billionths of a byte, so nothing is rounded. They use 64-bit integers while the numbers fit, and 128-bit ones otherwise.
+Polices a packet trace in two ways: with a lazily refilled token bucket, and with a theoretical-arrival-time test (virtual scheduling, or GCRA). It reports any packet on which they disagree, and times both. It can also say what contract a trace needs. Both methods count in billionths of a byte, so nothing is rounded. They use 64-bit integers while the numbers fit, and 128-bit ones otherwise.
 
 Build it with `stet build -o tmp/policer`.
 
@@ -27,6 +27,25 @@ Only an LF ends a line, and a CR is white space, so CR LF endings are fine. A co
 A trace of any length, with lines of any length, is policed in a few MB, and a file of 4 MiB or more is shared among up to 8 cores. `--list-marked` adds about 5 bytes for each marked packet, since nothing is printed until the whole trace is known to be valid, and a few MB for each of those cores. Reading is quickest when the lines all have the same spacing and no comments come between them.
 
 The exit code is 0 if the methods agree, 1 if they don't, and 2 for a bad option, output that can't be written (help included), or a bad trace, such as one whose time goes backward. If the output's reader stops early, as `head` does, the run ends quietly with 141.
+
+## Find the contract that a trace needs
+For each `--rate`, `fit` gives the smallest burst size at which `replay` marks nothing, and for each `--burst`, the smallest rate. It needs at least one of them, and either may be repeated. The rates are answered first, in the order given, and then the bursts.
+
+    $ printf '2 0\n1 333333333\n1 333333334\n' | tmp/policer fit --rate 3 --burst 2 --burst 1 --burst 4
+    packets:           3
+    offered:           4 B in 333333334 ns (11 B/s)
+    rate 3 B/s needs burst 3 B: packets 0 to 1 (3 B in 333333333 ns)
+    burst 2 B needs rate 6 B/s: packets 0 to 2 (4 B in 333333334 ns)
+    burst 1 B has no rate high enough: packets 0 to 0 (2 B in 0 ns)
+    burst 4 B needs rate 0 B/s
+
+`offered` has all the bytes, the time from the first arrival to the last, and the mean rate, rounded down. The mean is left out if that time is 0.
+
+After the colon come the packets to blame. With one less than the answer, the last of them is the first packet that's marked, and the first of them is the last one up to there that finds the bucket full. If even the largest value that `replay` takes would mark a packet, the line says `has no rate high enough` or `has no burst large enough`, and its packets are found with that value. The exit code is still 0.
+
+The trace is read once, by the same code as for `replay`, so the errors and their exit codes are the same. On 20 million packets, a `--rate` takes about half a second and a `--burst` about one, and a pipe adds about a third of a second. A large file's questions are shared among the cores.
+
+An ordinary trace takes a few MB, also from a pipe, and so does a `--rate` on any trace. **A `--burst` needs more if the traffic keeps getting faster,** packet after packet, since a later packet could put the blame on any of those. It keeps 48 bytes for each packet of such a run, and up to twice that as its room grows. It lets a packet go once the traffic has slowed again, or the answer so far is high enough to refill the bucket after it. At worst, with packets that are evenly spaced, each larger than the last, and a burst that holds them all, 20 million take about 1 GB for each `--burst`.
 
 ## Benchmark from sparse to saturating
 `bench` makes five traces with random (Poisson) arrivals and sizes from 64 to 1,500 bytes. `load` is the rate that a trace offers, as a share of the contract's. It takes `--rate`, `--burst`, `--packets` (at least 100) and `--seed`.
@@ -62,6 +81,12 @@ In 64 bits neither method branches on a verdict, so the load makes little differ
 - A marked packet leaves both states unchanged: each is always just as the last packet that passed left it.
 - Deciding a packet never allocates or frees memory.
 
+**Fitting.** These hold for every question and trace, however it's cut into batches (src/sufficiency.stet):
+- A replay of the same packets marks nothing with the answer or anything larger, and marks a packet with anything less. `fit` finds that nothing is enough just when every value that `replay` takes marks a packet.
+- The packets to blame are the ones described above, and their bytes and time are right.
+- So are the count of packets, the bytes that they offer and the mean rate.
+- The search never overflows or panics, short of 2^56 packets.
+
 **Reading.** src/trace_format.stet says what a line means. For any bytes:
 - The reader, with its vector code, gives exactly the packets on the lines, or refuses the first bad line with its number and its problem. It never panics.
 - A comment with text after a CR is a bad line. A packet that comes after a CR, and runs to the next one or to the line's end, is never skipped: it's read, or the line is refused.
@@ -76,15 +101,16 @@ In 64 bits neither method branches on a verdict, so the load makes little differ
 - If a run gets to its end with no error, the exit code is 1 if a disagreement was recorded and 0 if none was. A trace that's refused gets no report.
 
 ### Where the proofs stop
-They don't follow a value from one core to another. So each is about the batches that its step is given, and not that it's given all of them in order. **Once the packets have been read, that's checked at run time:** a method panics unless a batch starts at the index and time where its last one ended, and so does the final count unless both methods decided as many packets as were read or generated.
+They don't follow a value from one core to another. So each is about the batches that its step is given, and not that it's given all of them in order. **Once the packets have been read, that's checked at run time:** a method panics unless a batch starts at the index and time where its last one ended, and so does the final count unless both methods decided as many packets as were read or generated. Each of `fit`'s questions is checked in the same two ways.
 
 These are only tested:
-- Reading the options, and passing the contract to the methods.
+- Reading the options, and passing the contract to the methods. For `fit`, making the questions and pairing them with their answers.
+- That `fit` refuses just the traces that `replay` does, which comes of their sharing a reader.
 - Cutting the input into pieces of whole lines, that each piece is read once and in order, and the memory that a stream takes. A whole run's memory was measured by hand.
 - Handing each piece from step to step, which is also simulated with the cores in many orders, and gathering the batches' listings and disagreements.
-- Wording the summary, the table, the warnings and the errors, and writing them out. The summary's marked count is the packets less the passes.
+- Wording the summary, `fit`'s report, the table, the warnings and the errors, and writing them out. The summary's marked count is the packets less the passes.
 - Generating traces, against a plain generator, and timing.
 
-Since the real methods never disagree, the report of a disagreement and exit code 1 are tested by giving them different burst sizes. Both methods are also tested against a plain model, a nanosecond either side of rounding boundaries.
+Since the real methods never disagree, the report of a disagreement and exit code 1 are tested by giving them different burst sizes. Both methods are also tested against a plain model, a nanosecond either side of rounding boundaries, and `fit` against a search by repeated replays.
 
-`PROGRAM=tmp/policer slow/fair_times.sh` checks that a trace's layout doesn't favor either method. It needs a quiet machine, so run it by hand after a change to the reading or the timing. slow/memory.sh is run in the same way, and measures a long listing's memory.
+`PROGRAM=tmp/policer slow/fair_times.sh` checks that a trace's layout doesn't favor either method. It needs a quiet machine, so run it by hand after a change to the reading or the timing. slow/memory.sh is run in the same way, and measures a long listing's memory, as slow/fit_memory.sh does `fit`'s.
