@@ -1,7 +1,7 @@
 # Notes
 
 ## Open questions
-None.
+- **May `--header` skip a line that hides packets behind CRs?** Its ticket lets a header be anything, but a trace with bare CR endings is all line 1, and would be reported as empty and clean. Rule 8 outranks the ticket, so just two kinds of header are refused, as a bad line 1: a comment with text after a CR, and any header with a packet after a CR. Other text after a CR is skipped with the header, so a CR trace in which no later line is a valid packet still reads as empty. Should that be refused too?
 
 ## Rules that must always hold
 1. The token bucket and the arrival-time test give every packet the same verdict.
@@ -11,10 +11,12 @@ None.
 5. A trace whose time goes backward is refused with that packet's index, even if the packet before it was marked.
 6. A marked packet leaves both methods' states as they were.
 7. Deciding a packet never touches the heap.
-8. CR endings never hide packets: a trace with text after a CR in a comment is always refused.
+8. CR endings never hide packets: a trace with text after a CR in a comment is always refused, even if that comment is the header. So is one whose header has a packet that runs from a CR to the next CR or to the line's end.
 9. No time is printed for a trace of under 100 packets.
 10. `replay` marks nothing with an answer from `fit`, and marks a packet with one less. `fit` says that nothing is enough only when that's so.
 11. `fit` refuses just the traces that `replay` refuses, even if every answer was settled before the bad line.
+12. With `--header`, line 1 is never counted as a packet, and no later line is taken for a header.
+13. A report with `--header` has the same verdicts and answers as one without it, on the same trace with its header removed.
 
 ## Other rules
 - The bucket starts full, so a trace may open with a whole burst.
@@ -27,6 +29,7 @@ None.
 - The first bad line refuses the whole trace, and nothing is printed but the error. That gives the line's number, and for a backward time also the packet's index, which doesn't count skipped lines.
 - Input that never ends a line, such as /dev/zero, is read until the run is stopped.
 - An empty trace is valid.
+- A byte-order mark is dropped only at the very start of the input, so one that comes after a header makes line 2 a bad line.
 - `--list-marked` lists the token bucket's verdicts.
 - The stretch that `fit` blames is found under the contract with one less than the answer, or with the largest value if nothing is enough. It ends at the first packet that's marked, and starts at the last one, up to and including that, which finds the bucket full.
 - A bucket that fills at the very nanosecond when a packet arrives is full for that packet, and one with a burst of 0 is always full.
