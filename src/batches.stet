@@ -21,22 +21,32 @@ pub data Sharing {
   min_batch: Size = stopwatch.min_batch,
 }
 
-pub type Input = stream(io.Reader) | large_file(io.File, size: Size)
+// A large file is read from the offset `first`, which is past any header.
+pub type Input = stream(io.Reader) | large_file(io.File, first: Size, size: Size)
 
 // Opens standard input if there's no path.
-pub fn open(path: Path?, sharing: Sharing) -> Input {
+pub fn open(path: Path?, has_header: Bool, sharing: Sharing) -> Input {
   file = if path is some(named) {
     io.open(named)
   } else {
-    io.open_stdin() else return :stream(io.stdin())
+    io.open_stdin() else return open_stream(io.stdin(), has_header)
   }
 
   stat = file.stat()
   if stat.kind is not :file or stat.size < sharing.min_file_size {
-    return :stream(file.into_reader())
+    return open_stream(file.into_reader(), has_header)
   }
 
-  :large_file(file, stat.size)
+  if not has_header { return :large_file(file, 0, stat.size) }
+
+  var reader = file.reader(max_bytes: stat.size)
+  pieces.skip_header(edit reader)
+  :large_file(file, reader.position(), stat.size)
+}
+
+fn open_stream(take reader: io.Reader, has_header: Bool) -> Input {
+  if has_header { pieces.skip_header(edit reader) }
+  :stream(reader)
 }
 
 // Passes on each batch with its number, counting from 0, and returns how many packets there were.
@@ -48,7 +58,7 @@ pub fn for_each<E: Copy>(
 ) -> Size {
   match take input {
     :stream(reader) => from_stream(reader, handle)
-    :large_file(file, size) => from_file(file, size, sharing, handle)
+    :large_file(file, first, size) => from_file(file, first, size, sharing, handle)
   }
 }
 
@@ -74,20 +84,21 @@ locked port Gathering = Relay<Trace>
 
 fn from_file<E: Copy>(
   file: io.File,
+  first: Size,
   size: Size,
   sharing: Sharing,
   handle: concurrent fn(Int, Trace) fails E,
 ) -> Size {
   piece_size = sharing.piece_size
-  count = size.ceil_div(piece_size)
+  count = (size - first).ceil_div(piece_size)
   workers = relay.cores_for(count)
   with Reading = relay.new(1, () => Progress()), Gathering = relay.new(1, () => Trace()) {
     cores.each(workers, core => {
       var buffer = List<u8>(), batch = Trace()
       for number in core..count by workers {
-        from = number * piece_size
+        from = first + number * piece_size
         (start, end) =
-          pieces.read_from_file(file, size, from, min(from + piece_size, size), edit buffer)
+          pieces.read_from_file(file, first, size, from, min(from + piece_size, size), edit buffer)
         text = buffer[start..end]
         early = joining.read_early(text, edit batch)
         relay.in_turn(Reading, 0, number, (edit progress) => progress.join(text, edit batch, early))

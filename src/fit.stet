@@ -10,11 +10,17 @@ pub data Fitted { offered: Offered, answers: List<(Question, Answer)> }
 locked port Fitting = Relay<Fitter>
 
 // Reads standard input if there's no path.
-pub fn run(path: Path?, questions: [Question], sharing: Sharing = Sharing {}) -> Fitted {
+pub fn run(
+  path: Path?,
+  questions: [Question],
+  sharing: Sharing = Sharing {},
+  has_header: Bool = false,
+) -> Fitted {
   require questions.size > 0
 
+  input = batches.open(path, has_header, sharing)
   with Fitting = relay.of(questions.map(question => Fitter(question))) {
-    packets = batches.for_each(batches.open(path, sharing), sharing, (number, batch) => {
+    packets = batches.for_each(input, sharing, (number, batch) => {
       for lane in 0..questions.size {
         relay.in_turn(Fitting, lane, number, (edit fitting) => fitting.add(batch))
       }

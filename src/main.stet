@@ -27,6 +27,7 @@ data Replay {
   file: cli.FileOrDash?,  // the trace, or standard input if it's left out
   rate: Rate,             // the contracted rate, in bytes per second
   burst: u64,             // the burst size, in bytes
+  header: Bool,           // skip line 1 of the trace, which is a header
   list_marked: Bool,      // print each marked packet
 }
 
@@ -34,6 +35,7 @@ data Fit {
   file: cli.FileOrDash?,  // the trace, or standard input if it's left out
   rate: List<Rate>,       // find the smallest burst size for this rate, in bytes per second
   burst: List<u64>,       // find the smallest rate for this burst size, in bytes
+  header: Bool,           // skip line 1 of the trace, which is a header
 } where rate.size > 0 or burst.size > 0, "--rate or --burst is needed"
 
 data Bench {
@@ -163,14 +165,14 @@ fn main() -> u8 {
   }
 
   match command {
-    :replay(Replay { file, rate, burst, list_marked }) => {
+    :replay(Replay { file, rate, burst, header, list_marked }) => {
       request = replay.Request { contract: Contract { rate, burst }, list_marked }
-      report_replay(replay.run(file?.path(), request))
+      report_replay(replay.run(file?.path(), request, has_header: header))
     }
-    :fit(Fit { file, rate, burst }) => {
+    :fit(Fit { file, rate, burst, header }) => {
       questions =
         rate.map(given => Question.burst_for(given)) + burst.map(given => Question.rate_for(given))
-      report_fit(fit.run(file?.path(), questions))
+      report_fit(fit.run(file?.path(), questions, has_header: header))
     }
     :bench(Bench { rate, burst, packets, seed }) => {
       contract = Contract { rate, burst }

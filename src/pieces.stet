@@ -1,7 +1,25 @@
 // Cuts the input into pieces of whole lines, without any byte-order mark at its start. A very long
 // line is shortened as it's read, so that no input needs much memory.
 import io
+import ./header { Header }
 import ./long_line
+import ./trace_file { BadLine }
+
+// Skips line 1, but not its LF. What's left then starts with a blank line, so the later lines keep
+// their numbers, and a byte-order mark on line 2 isn't taken for one at the start.
+pub fn skip_header(edit input: io.Reader) {
+  var skipped = Header(), is_first = true
+  while input.fill(if is_first { byte_order_mark.size } else { 1 }) > 0 {
+    end = input.buffered().find_or_end('\n')
+    skipped.add(without_mark(input.buffered()[..end], is_first))
+    input.skip(end)
+    if not input.buffered().is_empty() { break }
+
+    is_first = false
+  }
+
+  if skipped.problem() is some(problem) { fail BadLine { number: 1, problem } }
+}
 
 // How much of a stream's unfinished line is held before it's shortened.
 const max_unfinished = 4096
@@ -34,15 +52,16 @@ pub fn each_from_stream<E>(take input: io.Reader, handle: fn([u8], Bool) fails E
 const overrun = 256
 
 // Reads the lines that start at offsets `from..to` in a file of `size` bytes, and returns where
-// they are in the buffer.
+// they are in the buffer. The first line of all starts at `first`.
 pub fn read_from_file(
   file: io.File,
+  first: Size,
   size: Size,
   from: Size,
   to: Size,
   edit buffer: List<u8>,
 ) -> (Size, Size) {
-  require from < to <= size
+  require first <= from < to <= size
 
   spec room = max(old buffer.size, 2 * (to - from + overrun) + 1 + long_line.max_size)
 
@@ -50,11 +69,11 @@ pub fn read_from_file(
   claim buffer.size <= room
 
   // A line starts at `from` if the byte before it is an LF.
-  base = max(from - 1, 0)
+  base = max(from - 1, first)
   var next = min(to + overrun, size)
   var held = fill(file, base, next - base, edit buffer, 0)
   last = to - 1 - base
-  start = if from == 0 {
+  start = if from == first {
     held - without_mark(buffer[..held], true).size
   } else {
     1 + (buffer[..last].find('\n') else return (0, 0))
@@ -87,6 +106,8 @@ fn fill(file: io.File, offset: Size, count: Size, edit buffer: List<u8>, at: Siz
   at + count
 }
 
+const byte_order_mark = "\u{feff}"
+
 fn without_mark(piece: [u8], is_first: Bool) -> [u8] {
-  if is_first { piece.strip_prefix("\u{feff}") else piece } else { piece }
+  if is_first { piece.strip_prefix(byte_order_mark) else piece } else { piece }
 }

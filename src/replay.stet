@@ -15,8 +15,13 @@ pub data Request { contract: Contract, list_marked: Bool }
 locked port Listing = Relay<List<Marks>>
 
 // Reads standard input if there's no path.
-pub fn run(path: Path?, request: Request, sharing: Sharing = Sharing {}) -> Replayed {
-  input = batches.open(path, sharing)
+pub fn run(
+  path: Path?,
+  request: Request,
+  sharing: Sharing = Sharing {},
+  has_header: Bool = false,
+) -> Replayed {
+  input = batches.open(path, has_header, sharing)
   max_kept = if input is :stream(_) { stopwatch.max_short_trace } else { sharing.max_repeated }
   with Buckets = rig.buckets(1, request.contract),
       Schedules = rig.schedules(1, request.contract),

@@ -140,7 +140,7 @@ test "cores that race join a file's pieces in order, and notice a time that goes
 test "a file that shrinks while it's read is refused" {
   Fs.files["trace"] = copy "1500 5\n".bytes
   expect batches.for_each(
-    :large_file(io.open("trace"), 20),
+    :large_file(io.open("trace"), 0, 20),
     Sharing { piece_size: 8 },
     (_, _) => {},
   ) fails io.Error { reason: :busy, .. }
