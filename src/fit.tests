@@ -16,8 +16,10 @@ const questions: List<Question> = [
 
 type Ending = answered(Fitted) | refused(BadLine)
 
-fn ending(sharing: Sharing) -> Ending {
-  :answered(run("trace", questions, sharing) catch BadLine(bad) { return :refused(bad) })
+fn ending(sharing: Sharing, has_header: Bool = false) -> Ending {
+  :answered(run("trace", questions, sharing, has_header) catch BadLine(bad) {
+    return :refused(bad)
+  })
 }
 
 fn replay_refusal() -> BadLine? {
@@ -50,6 +52,16 @@ test "a file that's cut anywhere is answered as a stream is, or refused as repla
   piece_size = 1 + text.size / (1 + pieces % 8)
   for min_batch in [0, 50] {
     expect ending(Sharing { piece_size, min_file_size: 0, min_batch }) == expected
+  }
+}
+
+test "a header changes no answer, wherever the file is cut" {
+  text = "1500 5\n1500 6\n# note\n500 7\n1500 8\n"
+  Fs.files["trace"] = copy text.bytes
+  expected = ending(Sharing {})
+  Fs.files["trace"] = "{each("size time", "9000 0", "")}\n{text}".into_bytes()
+  for piece_size in 1..=text.size + 1 {
+    expect ending(Sharing { piece_size, min_file_size: 0 }, has_header: true) == expected
   }
 }
 

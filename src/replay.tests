@@ -4,7 +4,7 @@ import sim
 import system { FakeDisk }
 import ./comparison { Tally }
 import ./trace { Trace }
-import ./trace_file { BadLine }
+import ./trace_file { BadLine, Problem }
 import ./traffic { Packet }
 
 with Fs, Disk, FileInfo, FileControl = FakeDisk.new()
@@ -31,10 +31,9 @@ fn plain_answer() -> Answer {
   :policed(comparison.plain_tally(whole, verdicts), marked)
 }
 
-fn answer(sharing: Sharing) -> Answer {
-  replayed = run("trace", Request { contract, list_marked: true }, sharing) catch BadLine(bad) {
-    return :refused(bad)
-  }
+fn answer(sharing: Sharing, has_header: Bool = false) -> Answer {
+  request = Request { contract, list_marked: true }
+  replayed = run("trace", request, sharing, has_header) catch BadLine(bad) { return :refused(bad) }
 
   :policed(replayed.outcome.tally, replayed.marked.flat_map(marks.unpack))
 }
@@ -119,6 +118,65 @@ test "generated files give the plain answer" (lines: u8, pieces: u8) {
   }
 
   expect_the_plain_answer(text, 1 + text.size / (1 + pieces % 8))
+}
+
+// Returns the plain answer for the text alone, with any bad line's number one higher, and then puts
+// the header in front of it.
+fn write_with_header(header: [u8], text: [u8]) -> Answer {
+  Fs.files["trace"] = copy text
+  plain = plain_answer()
+  Fs.files["trace"] = concat([header, "\n", text])
+  if plain is :refused(bad) { :refused(BadLine { ..bad, number: bad.number + 1 }) } else { plain }
+}
+
+fn expect_with_a_header(expected: Answer, piece_size: Size) {
+  expect answer(Sharing { piece_size, min_file_size: 0 }, has_header: true) == expected
+  expect answer(Sharing {}, has_header: true) == expected
+}
+
+test "a header changes only the line numbers, wherever the file is cut" {
+  header = each("", "\u{feff}", "size time\r", "9000 700", "# note")
+  text = each("", "1500 5\r\n\n# note\n1500 6\n64 9000", "size time\n", "1500 5\n1500 9\n1500 8\n")
+  expected = write_with_header(header, text)
+  for piece_size in 1..=text.size + 2 { expect_with_a_header(expected, piece_size) }
+}
+
+test "a header may be any bytes but a CR or an LF" (bytes: List<u8>, piece: u8) {
+  header = bytes.filter(byte => byte is not '\r' | '\n')
+  expect_with_a_header(write_with_header(header, "1500 5\n1500 6\n"), 1 + piece % 16)
+}
+
+// A reader's first read is of 4,096 bytes.
+test "a header may end anywhere in a read, or outlast several" {
+  header = List.filled(each(4093, 4094, 4095, 4096, 4097, 150_000), each(u8(0xff), ' ', '\r'))
+  expect_with_a_header(write_with_header(concat([header, "x 1"]), "1500 5\n1500 6\n1500"), 5)
+  expect_with_a_header(write_with_header(header, "1500 5\n1500 6\n"), 5)
+}
+
+test "a header with no ending is an empty trace, however long it is" {
+  expected = write_with_header("", "")
+  Fs.files["trace"] = ("1500 " + "0".repeat(each(1, 4091, 150_000))).into_bytes()
+  expect_with_a_header(expected, 5)
+}
+
+test "a long header is refused if it would hide a packet" {
+  gap = " ".repeat(70_000)
+  (opening, problem) =
+    each(("size", Problem.packet_in_header), ("#", Problem.flawed(:text_after_cr)))
+  Fs.files["trace"] = "{gap}{opening}{gap}\r1500{gap}6{each("", "\r", "\n1500 7")}".into_bytes()
+  expect_with_a_header(:refused(BadLine { number: 1, problem }), 9000)
+}
+
+test "a byte-order mark after a header isn't dropped from a large file" {
+  Fs.files["trace"] = "{each("", "size time")}\n\u{feff}1500 5\n".into_bytes()
+  expect_with_a_header(:refused(BadLine { number: 2, problem: :flawed(:bad_size) }), each(1, 50))
+}
+
+test "cores that race skip only the header" {
+  expected = write_with_header("9000 700 and more", "1500 5\n1500 6\n1500 {each(7, 5)}\n")
+  simulate(only: [], () => {
+    expect answer(Sharing { piece_size: 7, min_file_size: 0, min_batch: 0 }, true) == expected
+  })
 }
 
 test "cores that race refuse the first bad line" {
