@@ -17,19 +17,22 @@ pub const max_size = max_fields * (1 + max_field_size) + 1
 
 const zero = ascii_set("0")
 
+// How a line goes on. Unlike a List in code, it may be of any length.
+pub spec data Rest { bytes: List<u8> }
+
 // Returns a stand-in for the start of a line. However the line goes on, it has the same packet or
 // the same problem.
 pub fn shorten(start: [u8]) -> List<u8> {
   claim result.size <= max_size
-  claim every rest: List<u8> { meaning(result + rest) == meaning(start + rest) }
+  claim every rest: Rest { meaning(result + rest.bytes) == meaning(start + rest.bytes) }
 
   spec fields = start.word_list()
 
   trimmed = start.trim_start()
   if trimmed.starts_with("#") {
     example = comment.kind_of(trimmed).example.bytes
-    prove every rest: List<u8> { meaning(example + rest) == meaning(start + rest) } by {
-      comment_means_the_same(start, example, rest)
+    prove every rest: Rest { meaning(example + rest.bytes) == meaning(start + rest.bytes) } by {
+      comment_means_the_same(start, example, rest.bytes)
     }
 
     return copy example
@@ -50,8 +53,8 @@ pub fn shorten(start: [u8]) -> List<u8> {
   }
 
   if start.last() is some(byte) and byte.is_space() { short.push(' ') }
-  prove every rest: List<u8> { meaning(short + rest) == meaning(start + rest) } by {
-    line_means_the_same(start, short, rest)
+  prove every rest: Rest { meaning(short + rest.bytes) == meaning(start + rest.bytes) } by {
+    line_means_the_same(start, short, rest.bytes)
   }
 
   short
