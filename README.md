@@ -47,6 +47,20 @@ The trace is read once, by the same code as for `replay`, so the errors and thei
 
 An ordinary trace takes a few MB, also from a pipe, and so does a `--rate` on any trace. **A `--burst` needs more if the traffic keeps getting faster,** packet after packet, since a later packet could put the blame on any of those. It keeps 48 bytes for each packet of such a run, and up to twice that as its room grows. It lets a packet go once the traffic has slowed again, or the answer so far is high enough to refill the bucket after it. At worst, with packets that are evenly spaced, each larger than the last, and a burst that holds them all, 20 million take about 1 GB for each `--burst`.
 
+## Skip a header line
+With `--header`, `replay` and `fit` skip line 1 of the trace, such as an export's column names.
+
+    $ printf 'size time\n2 0\n1 333333333\n' | tmp/policer fit --header --rate 3
+    packets:           2
+    offered:           3 B in 333333333 ns (9 B/s)
+    rate 3 B/s needs burst 3 B: packets 0 to 1 (3 B in 333333333 ns)
+
+The header may be of any length, needn't be UTF-8, and may be blank, a comment or what looks like a packet. It's never counted as a packet, but it's line 1 in the numbers that errors give. Every later line is read as usual, so column names on line 2 are refused. Input that's empty, or has only a header, with or without a line ending, is an empty trace.
+
+A trace with bare CR endings is all one line, and would pass for a header. So line 1 is still a bad line if it has a packet that runs from a CR to the next CR or to the line's end, or if it's a comment with text after a CR.
+
+The header is read once and isn't kept. The rest takes the time and memory that it would by itself, and a large file is still shared among the cores.
+
 ## Benchmark from sparse to saturating
 `bench` makes five traces with random (Poisson) arrivals and sizes from 64 to 1,500 bytes. `load` is the rate that a trace offers, as a share of the contract's. It takes `--rate`, `--burst`, `--packets` (at least 100) and `--seed`.
 
@@ -90,6 +104,7 @@ In 64 bits neither method branches on a verdict, so the load makes little differ
 **Reading.** src/trace_format.stet says what a line means. For any bytes:
 - The reader, with its vector code, gives exactly the packets on the lines, or refuses the first bad line with its number and its problem. It never panics.
 - A comment with text after a CR is a bad line. A packet that comes after a CR, and runs to the next one or to the line's end, is never skipped: it's read, or the line is refused.
+- A header is found to be a bad line just if it has such a packet or is such a comment, however long it is and however it's cut into reads (src/header.stet).
 - A time that goes backward is refused with its packet's index, both inside a piece of a file and between two pieces.
 - Gathering small pieces into one batch doesn't lose, repeat or move a packet.
 - A very long line is shortened as it's read, and that never changes its packet or its problem. The buffer that a large file is read into stays at about two pieces.
@@ -106,6 +121,7 @@ They don't follow a value from one core to another. So each is about the batches
 These are only tested:
 - Reading the options, and passing the contract to the methods. For `fit`, making the questions and pairing them with their answers.
 - That `fit` refuses just the traces that `replay` does, which comes of their sharing a reader.
+- That `--header` checks and skips all of line 1 and no more, so that the rest gives the answers that it would by itself, with line numbers one higher.
 - Cutting the input into pieces of whole lines, that each piece is read once and in order, and the memory that a stream takes. A whole run's memory was measured by hand.
 - Handing each piece from step to step, which is also simulated with the cores in many orders, and gathering the batches' listings and disagreements.
 - Wording the summary, `fit`'s report, the table, the warnings and the errors, and writing them out. The summary's marked count is the packets less the passes.
