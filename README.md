@@ -87,6 +87,8 @@ A run is brief, so its times show how busy the machine was at that moment, and t
 In 64 bits neither method branches on a verdict, so the load makes little difference. Both take about twice as long in 128 bits, which they need if the burst is over 2.3 GB, or the rate earns that much every few packets.
 
 ## What's proved
+The input is read in *pieces* of whole lines, and its packets are handled in *batches*.
+
 **Policing.** These hold for the verdicts that are reported, for every rate, burst size and trace, however it's cut into batches (src/policer.stet):
 - Given the same contract and packets, both methods give every packet the same verdict. Neither overflows or panics in deciding one.
 - No credit is invented. Over any stretch of the trace, the bytes that pass are at most the burst size plus the rate multiplied by the time, in exact arithmetic.
@@ -101,30 +103,34 @@ In 64 bits neither method branches on a verdict, so the load makes little differ
 - So are the count of packets, the bytes that they offer and the mean rate.
 - The search never overflows or panics, short of 2^56 packets.
 
-**Reading.** src/trace_format.stet says what a line means. For any bytes:
-- The reader, with its vector code, gives exactly the packets on the lines, or refuses the first bad line with its number and its problem. It never panics.
-- A comment with text after a CR is a bad line. A packet that comes after a CR, and runs to the next one or to the line's end, is never skipped: it's read, or the line is refused.
-- A header is found to be a bad line just if it has such a packet or is such a comment, however long it is and however it's cut into reads (src/header.stet).
-- A time that goes backward is refused with its packet's index, both inside a piece of a file and between two pieces.
+**Reading.** These hold for any bytes, by the meaning that src/trace_format.stet gives a line:
+- Parsing a piece gives exactly the packets on its lines, or refuses its first bad line and names the problem. That never panics. The line's number is right, given how many lines came before the piece.
+- A comment with text after a CR is a bad line.
+- A packet that runs from a CR to the next CR, or to the line's end, is never skipped: it's read, or the line is refused.
+- The check on a header refuses just two kinds: one with a packet after a CR, as above, and a comment with text after a CR. That holds at any length, however the header is cut into reads (src/header.stet).
+- A time that goes backward is refused with its packet's index, both inside a piece and between two pieces of a large file.
 - Gathering small pieces into one batch doesn't lose, repeat or move a packet.
-- A very long line is shortened as it's read, and that never changes its packet or its problem. The buffer that a large file is read into stays at about two pieces.
+- Shortening a very long line, to save memory, never changes its packet or its problem. Each buffer that a large file is read into stays at about two pieces.
 
 **Results.**
 - The counts of packets and of passes are those of the verdicts, and a batch's disagreements are exactly the packets whose verdicts differ.
 - A batch's listing has a line for each marked packet and no others, in order, with its index, size and time in decimal.
-- A trace has times just when it has 100 packets or more, and neither command words a time for a shorter one.
-- If a run gets to its end with no error, the exit code is 1 if a disagreement was recorded and 0 if none was. A trace that's refused gets no report.
+- A trace has times just when it has 100 packets or more, and neither `replay` nor `bench` gives a time for a shorter one.
+- `replay` and `bench` exit with 1 only if a disagreement was recorded, and after policing they exit with 0 only if none was.
+- A trace that's refused gets exit code 2 and no report.
 
 ### Where the proofs stop
-They don't follow a value from one core to another. So each is about the batches that its step is given, and not that it's given all of them in order. **Once the packets have been read, that's checked at run time:** a method panics unless a batch starts at the index and time where its last one ended, and so does the final count unless both methods decided as many packets as were read or generated. Each of `fit`'s questions is checked in the same two ways.
+The proofs don't follow a value from one core to another, so they don't show that each step is given every batch, in order. **Once the packets have been read, that's checked at run time:** a method panics unless a batch starts at the index and time where its last one ended, and so does the final count unless both methods decided as many packets as were read or generated. Each of `fit`'s questions is checked in the same two ways.
 
 These are only tested:
 - Reading the options, and passing the contract to the methods. For `fit`, making the questions and pairing them with their answers.
 - That `fit` refuses just the traces that `replay` does, which comes of their sharing a reader.
 - That `--header` checks and skips all of line 1 and no more, so that the rest gives the answers that it would by itself, with line numbers one higher.
-- Cutting the input into pieces of whole lines, that each piece is read once and in order, and the memory that a stream takes. A whole run's memory was measured by hand.
+- Cutting the input into pieces, reading each once and in order, dropping a byte-order mark, and joining a shortened line to the rest of it.
+- For a pipe or a file of under 4 MiB, carrying the line number and the last arrival time from one piece to the next, and the memory that reading takes. A whole run's memory was measured by hand.
 - Handing each piece from step to step, which is also simulated with the cores in many orders, and gathering the batches' listings and disagreements.
 - Wording the summary, `fit`'s report, the table, the warnings and the errors, and writing them out. The summary's marked count is the packets less the passes.
+- That exit code 2 always means an error, and that `fit` otherwise exits with 0.
 - Generating traces, against a plain generator, and timing.
 
 Since the real methods never disagree, the report of a disagreement and exit code 1 are tested by giving them different burst sizes. Both methods are also tested against a plain model, a nanosecond either side of rounding boundaries, and `fit` against a search by repeated replays.
