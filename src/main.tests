@@ -434,6 +434,21 @@ test "a trace with CR endings doesn't pass for a header" with scenarios {
   })
 }
 
+const text_in_header = "line 1: the header has text after a CR, and only LF ends a line"
+
+test "nor does one whose packets are in another form, or a header that goes on after a CR"
+    with scenarios {
+  with_tool(() => {
+    for trace in ["size,time\r1500,0\r1500,1\r", "# port 3\rsize time\n1500 0\n"] {
+      expect run_command("replay --header --rate 1000 --burst 1500", input: trace)
+        == refusal(text_in_header)
+    }
+
+    scenarios.write_file("export.txt", "\u{feff}\r \t1500 0.000001\r1500 0.000002\r\n")
+    expect run_command("fit export.txt --header --rate 1000") == refusal(text_in_header)
+  })
+}
+
 test "replay and fit have --header in their help, and bench has no such option" with scenarios {
   with_tool(() => {
     for command in ["replay", "fit"] {
