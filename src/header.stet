@@ -42,11 +42,11 @@ pub fn Header.problem(self) -> Problem? {
   if @parts.has_packet or @parts.ends_in_packet() { :packet_in_header } else { none }
 }
 
-// A packet that would have had a line of its own, had CRs ended lines, is never skipped.
+// What would have been read or refused on a line of its own, had CRs ended lines, is never skipped.
+// So it doesn't matter what form a packet is in.
 pub proof fn no_header_hides_a_packet(header: Header, before: [u8], own_line: [u8], after: [u8]) {
   require header.whole == before + ['\r'] + own_line + after
-  require meaning(own_line) is :packet(_), not own_line.has('\r')
-  require after.size == 0 or after[0] == '\r'
+  require meaning(own_line) is not :skipped
 
   claim header.problem() is not none
 }

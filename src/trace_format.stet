@@ -38,6 +38,12 @@ pub proof fn no_cr_hides_a_packet(before: [u8], own_line: [u8], after: [u8]) {
   claim meaning(line) == meaning(own_line) or meaning(line) is :flawed(_)
 }
 
+// Nor is a packet skipped if it's in a form that can't be read.
+pub proof fn no_cr_hides_a_bad_line(before: [u8], own_line: [u8], after: [u8]) {
+  require meaning(own_line) is :flawed(_), not own_line.has('\r')
+  claim meaning(before + ['\r'] + own_line + after) is not :skipped
+}
+
 // Whether a packet runs from one of the line's CRs to the next, or to the line's end.
 pub spec fn has_packet_after_cr(line: [u8]) -> Bool {
   has_packet_between_crs(line) or has_packet_after_last_cr(line)
