@@ -1,7 +1,7 @@
 # Notes
 
 ## Open questions
-- **May `--header` skip a line that hides packets behind CRs?** Its ticket lets a header be anything, but a trace with bare CR endings is all line 1, and would be reported as empty and clean. Rule 8 outranks the ticket, so just two kinds of header are refused, as a bad line 1: a comment with text after a CR, and any header with a packet after a CR. Other text after a CR is skipped with the header, so a CR trace in which no later line is a valid packet still reads as empty. Should that be refused too?
+None.
 
 ## Rules that must always hold
 1. The token bucket and the arrival-time test give every packet the same verdict.
@@ -11,7 +11,7 @@
 5. A trace whose time goes backward is refused with that packet's index, even if the packet before it was marked.
 6. A marked packet leaves both methods' states as they were.
 7. Deciding a packet never touches the heap.
-8. CR endings never hide packets: a trace with text after a CR in a comment is always refused, even if that comment is the header. So is one whose header has a packet that runs from a CR to the next CR or to the line's end.
+8. CR endings never hide packets, whatever form the packets are in: a trace is always refused if it has text after a CR in a comment, or after any CR in its header.
 9. No time is printed for a trace of under 100 packets.
 10. `replay` marks nothing with an answer from `fit`, and marks a packet with one less. `fit` says that nothing is enough only when that's so.
 11. `fit` refuses just the traces that `replay` refuses, even if every answer was settled before the bad line.

@@ -57,7 +57,7 @@ With `--header`, `replay` and `fit` skip line 1 of the trace, such as an export'
 
 The header may be of any length, needn't be UTF-8, and may be blank, a comment or what looks like a packet. It's never counted as a packet, but it's line 1 in the numbers that errors give. Every later line is read as usual, so column names on line 2 are refused. Input that's empty, or has only a header, with or without a line ending, is an empty trace.
 
-A trace with bare CR endings is all one line, and would pass for a header. So line 1 is still a bad line if it has a packet that runs from a CR to the next CR or to the line's end, or if it's a comment with text after a CR.
+A trace with bare CR endings is all one line, and would pass for a header. So a header is a bad line if it has a CR and, anywhere after that, anything but white space. It makes no difference whether the header is a comment, and one that ends in CR LF is still skipped.
 
 The header is read once and isn't kept. The rest takes the time and memory that it would by itself, and a large file is still shared among the cores.
 
@@ -105,9 +105,9 @@ The input is read in *pieces* of whole lines, and its packets are handled in *ba
 
 **Reading.** These hold for any bytes, by the meaning that src/trace_format.stet gives a line:
 - Parsing a piece gives exactly the packets on its lines, or refuses its first bad line and names the problem. That never panics. The line's number is right, given how many lines came before the piece.
-- A comment with text after a CR is a bad line.
-- A packet that runs from a CR to the next CR, or to the line's end, is never skipped: it's read, or the line is refused.
-- The check on a header refuses just two kinds: one with a packet after a CR, as above, and a comment with text after a CR. That holds at any length, however the header is cut into reads (src/header.stet).
+- A comment with text after a CR that follows its `#` is a bad line.
+- A packet that runs from a CR to the next CR, or to the line's end, is never skipped: it's read, or the line is refused. Nor is a line skipped if such a part of it would be a bad line by itself.
+- The check on a header refuses it just when it has text after a CR, so it lets no packet through there, in any form. That holds at any length, however the header is cut into reads (src/header.stet).
 - A time that goes backward is refused with its packet's index, both inside a piece and between two pieces of a large file.
 - Gathering small pieces into one batch doesn't lose, repeat or move a packet.
 - Shortening a very long line, to save memory, never changes its packet or its problem. Each buffer that a large file is read into stays at about two pieces.

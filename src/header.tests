@@ -18,34 +18,28 @@ test "a header may be names, a blank, a comment or a packet, with any ending" {
   expect_wherever_it_is_cut(line, none)
 }
 
-test "text after a CR is skipped if it hides no packet" {
+test "text after a CR is refused, even if it isn't a packet that could be read" {
   line = each("size\rtime", "\rsize time", "\r# size", "1500\r0", "1500 0\r# a\rb", "a\r1 2 3\r4")
-  expect_wherever_it_is_cut(line, none)
+  expect_wherever_it_is_cut(line, :text_after_cr_in_header)
 }
 
 test "a packet after a CR is refused" {
   opening = each("size time", "", "1500 0", "size\rtime\r\r# note")
   packet = each("1500 0", " 0\t18446744073709551615 ", "0".repeat(30) + "1 2")
-  expect_wherever_it_is_cut("{opening}\r{packet}{each("", "\r", "\rend")}".bytes, :packet_in_header)
+  expect_wherever_it_is_cut(
+    "{opening}\r{packet}{each("", "\r", "\rend")}".bytes,
+    :text_after_cr_in_header,
+  )
 }
 
-test "a comment is refused for any text after a CR, as on other lines" {
-  line = each("#", " # size time", "\r#") + "\r" + each("x", "1500 0\r1500 1\r")
-  expect_wherever_it_is_cut(line, :flawed(:text_after_cr))
+test "a comment is refused by the same rule, wherever its CR is" {
+  line = each("#", " # size time", "\r#", "") + "\r" + each("x", "1500 0\r1500 1\r", "# a")
+  expect_wherever_it_is_cut(line, :text_after_cr_in_header)
 }
 
-// The plain version has the whole line, and doesn't use the trace's parser.
+// The plain version has the whole line.
 fn plain_problem(line: [u8]) -> Problem? {
-  if line.trim().starts_with("#") and line.trim().has('\r') { return :flawed(:text_after_cr) }
-
-  for index, part in line.split('\r') {
-    fields = part.words().list()
-    if index > 0 and fields.size == 2 and fields.all(field => field.to_u64() is not none) {
-      return :packet_in_header
-    }
-  }
-
-  none
+  if line.trim_end().has('\r') { :text_after_cr_in_header } else { none }
 }
 
 test "a generated header is judged as the plain version judges it" (runs: u8) {

@@ -422,19 +422,18 @@ test "only line 1 is a header, and only on request" with scenarios {
   })
 }
 
+const text_in_header = "line 1: the header has text after a CR, and only LF ends a line"
+
 test "a trace with CR endings doesn't pass for a header" with scenarios {
   command = each("replay", "fit") + " --header --rate 1000 --burst 1500"
   with_tool(() => {
     expect run_command(command, input: "size time\r1500 0\r1500 1\r1500 2\r")
-      == refusal("line 1: the header has a packet after a CR, and only LF ends a line")
+      == refusal(text_in_header)
     for trace in ["# size time\r1500 0\r1500 1\r", "\u{feff}# size\rtime\n1500 0\n"] {
-      expect run_command(command, input: trace)
-        == refusal("line 1: a comment has text after a CR, and only LF ends a line")
+      expect run_command(command, input: trace) == refusal(text_in_header)
     }
   })
 }
-
-const text_in_header = "line 1: the header has text after a CR, and only LF ends a line"
 
 test "nor does one whose packets are in another form, or a header that goes on after a CR"
     with scenarios {

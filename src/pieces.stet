@@ -8,14 +8,12 @@ import ./trace_file { BadLine }
 // Skips line 1, but not its LF. What's left then starts with a blank line, so the later lines keep
 // their numbers, and a byte-order mark on line 2 isn't taken for one at the start.
 pub fn skip_header(edit input: io.Reader) {
-  var skipped = Header(), is_first = true
-  while input.fill(if is_first { byte_order_mark.size } else { 1 }) > 0 {
+  var skipped = Header()
+  while input.fill(1) > 0 {
     end = input.buffered().find_or_end('\n')
-    skipped.add(without_mark(input.buffered()[..end], is_first))
+    skipped.add(input.buffered()[..end])
     input.skip(end)
     if not input.buffered().is_empty() { break }
-
-    is_first = false
   }
 
   if skipped.problem() is some(problem) { fail BadLine { number: 1, problem } }

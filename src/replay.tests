@@ -4,7 +4,7 @@ import sim
 import system { FakeDisk }
 import ./comparison { Tally }
 import ./trace { Trace }
-import ./trace_file { BadLine, Problem }
+import ./trace_file { BadLine }
 import ./traffic { Packet }
 
 with Fs, Disk, FileInfo, FileControl = FakeDisk.new()
@@ -129,6 +129,8 @@ fn write_with_header(header: [u8], text: [u8]) -> Answer {
   if plain is :refused(bad) { :refused(BadLine { ..bad, number: bad.number + 1 }) } else { plain }
 }
 
+const header_refused = Answer.refused(BadLine { number: 1, problem: :text_after_cr_in_header })
+
 fn expect_with_a_header(expected: Answer, piece_size: Size) {
   expect answer(Sharing { piece_size, min_file_size: 0 }, has_header: true) == expected
   expect answer(Sharing {}, has_header: true) == expected
@@ -149,7 +151,8 @@ test "a header may be any bytes but a CR or an LF" (bytes: List<u8>, piece: u8) 
 // A reader's first read is of 4,096 bytes.
 test "a header may end anywhere in a read, or outlast several" {
   header = List.filled(each(4093, 4094, 4095, 4096, 4097, 150_000), each(u8(0xff), ' ', '\r'))
-  expect_with_a_header(write_with_header(concat([header, "x 1"]), "1500 5\n1500 6\n1500"), 5)
+  if_skipped = write_with_header(concat([header, "x 1"]), "1500 5\n1500 6\n1500")
+  expect_with_a_header(if header.has('\r') { header_refused } else { if_skipped }, 5)
   expect_with_a_header(write_with_header(header, "1500 5\n1500 6\n"), 5)
 }
 
@@ -161,10 +164,9 @@ test "a header with no ending is an empty trace, however long it is" {
 
 test "a long header is refused if it would hide a packet" {
   gap = " ".repeat(70_000)
-  (opening, problem) =
-    each(("size", Problem.packet_in_header), ("#", Problem.flawed(:text_after_cr)))
-  Fs.files["trace"] = "{gap}{opening}{gap}\r1500{gap}6{each("", "\r", "\n1500 7")}".into_bytes()
-  expect_with_a_header(:refused(BadLine { number: 1, problem }), 9000)
+  (opening, packet) = (each("size", "#"), each("1500{gap}6", "{gap}1500,6"))
+  Fs.files["trace"] = "{gap}{opening}{gap}\r{packet}{each("", "\r", "\n1500 7")}".into_bytes()
+  expect_with_a_header(header_refused, 9000)
 }
 
 test "a byte-order mark after a header isn't dropped from a large file" {

@@ -10,7 +10,7 @@ import ./traffic { Packet }
 // What can be wrong with a line by itself.
 pub type Flaw = not_two_fields | bad_size | bad_arrival | text_after_cr
 
-pub type Problem = flawed(Flaw) | went_backward(WentBackward) | packet_in_header
+pub type Problem = flawed(Flaw) | went_backward(WentBackward) | text_after_cr_in_header
 
 Problem is Shown {
   fn text(self) -> LogLine {
@@ -20,7 +20,7 @@ Problem is Shown {
       :flawed(:bad_arrival) => "the arrival time isn't a whole number from 0 to {u64.max_value()}"
       :flawed(:text_after_cr) => "a comment has text after a CR, and only LF ends a line"
       :went_backward(backward) => "{backward}"
-      :packet_in_header => "the header has a packet after a CR, and only LF ends a line"
+      :text_after_cr_in_header => "the header has text after a CR, and only LF ends a line"
     }
   }
 }
@@ -45,7 +45,7 @@ pub spec fn Problem.is_true_of(self, line: Line, recorded: Trace) -> Bool {
       and backward.previous == (recorded.packets.last()?.arrival else recorded.start.time)
       and backward.arrival == packet.arrival
       and backward.arrival < backward.previous
-    :packet_in_header => false
+    :text_after_cr_in_header => false
   }
 }
 

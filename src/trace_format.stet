@@ -44,21 +44,6 @@ pub proof fn no_cr_hides_a_bad_line(before: [u8], own_line: [u8], after: [u8]) {
   claim meaning(before + ['\r'] + own_line + after) is not :skipped
 }
 
-// Whether a packet runs from one of the line's CRs to the next, or to the line's end.
-pub spec fn has_packet_after_cr(line: [u8]) -> Bool {
-  has_packet_between_crs(line) or has_packet_after_last_cr(line)
-}
-
-pub spec fn has_packet_between_crs(bytes: [u8]) -> Bool {
-  any end in 0..bytes.size {
-    bytes[end] == '\r' and has_packet_after_last_cr(bytes[..end])
-  }
-}
-
-pub spec fn has_packet_after_last_cr(bytes: [u8]) -> Bool {
-  bytes.find_last('\r') is some(cr) and meaning(bytes[cr + 1..]) is :packet(_)
-}
-
 pub spec fn number_in(field: [u8]) -> u64? {
   value = value_of_digits(field, 10)
   if field.size > 0 and are_digits(field) and value < 1 << 64 { u64(value) } else { none }

@@ -38,11 +38,14 @@ exit 2' replay
 repeat x > trace
 check "$(run replay < /dev/null)" replay
 
-{ echo 'size time'; cat packets; } | tr '\n' '\r' > trace
-check 'policer: line 1: the header has a packet after a CR, and only LF ends a line
-exit 2' fit
-
-# A byte-order mark that comes in two reads doesn't hide that the header is a comment.
-test "$({ printf '\357'; sleep 1; printf '\273\277# size\rtime\n'; } | run fit --header)" = \
-  'policer: line 1: a comment has text after a CR, and only LF ends a line
+refusal='policer: line 1: the header has text after a CR, and only LF ends a line
 exit 2'
+for separator in ' ' ,; do
+  { echo 'size time'; cat packets; } | tr ' \n' "$separator\r" > trace
+  check "$refusal" replay
+  check "$refusal" fit
+done
+
+# A byte-order mark that comes in two reads makes no difference.
+test "$({ printf '\357'; sleep 1; printf '\273\277# size\rtime\n'; } | run fit --header)" = \
+  "$refusal"
