@@ -1,4 +1,5 @@
 import ./comparison { Verdicts }
+import ./stopwatch { Stopwatch }
 import ./trace { Trace }
 
 // The real methods never disagree, so these verdicts are made up.
@@ -38,4 +39,21 @@ test "a marked packet's numbers are printed in full" (packet: Packet) {
   replayed.add(packet)
   expect marked(Marks.of(replayed, [false]))
     == "marked packet 0 ({packet.size} B at {packet.arrival} ns)\n".bytes
+}
+
+// The bucket takes 1.1 times as long, but another process has half of the core in 51 of the
+// arrival-time test's rounds, and in 45 of the bucket's.
+test "a busy core doesn't give the faster method the longer time" {
+  var bucket = Stopwatch(), schedule = Stopwatch()
+  for round in 0..100 {
+    bucket.add_lap(1_000_000, if round < 45 { 6_600_000 } else { 3_300_000 })
+    schedule.add_lap(1_000_000, if 5 <= round < 56 { 6_000_000 } else { 3_000_000 })
+  }
+
+  expect times(stopwatch.compare(bucket, schedule)) == """
+    token bucket:      3.30 ns per packet
+    arrival-time test: 3.00 ns per packet
+    faster:            arrival-time test, 1.10x
+
+    """
 }
