@@ -1,3 +1,4 @@
+import sim
 import ./comparison { Verdicts }
 import ./stopwatch { Stopwatch }
 import ./trace { Trace }
@@ -56,4 +57,54 @@ test "a busy core doesn't give the faster method the longer time" {
     faster:            arrival-time test, 1.10x
 
     """
+}
+
+fn number_before(unit: Str, word: Str) -> F64 {
+  word.trim_suffix(unit).to_float() else panic("a figure is a number")
+}
+
+// Takes the figures as they're printed, so each may have been rounded by up to 0.005.
+fn expect_figures_to_agree(bucket: Str, schedule: Str, faster: Str) {
+  if faster is "too close to tell" | "too quick to measure" { return }
+
+  (shorter, longer) = match faster.cut_text(", ").0 {
+    "token bucket" => (number_before("", bucket), number_before("", schedule))
+    "arrival-time test" => (number_before("", schedule), number_before("", bucket))
+    else => panic("there are two methods")
+  }
+
+  ratio = number_before("x", faster.cut_text(", ").1 else panic("a ratio follows the name"))
+  expect shorter < longer
+  expect (ratio - 0.005) * (shorter - 0.005) <= longer + 0.005
+  expect (ratio + 0.005) * (shorter + 0.005) >= longer - 0.005
+}
+
+// Reads back both replay's lines and bench's row.
+fn expect_reports_to_agree(speeds: Speeds) {
+  [bucket, schedule, faster] = times(speeds).lines().map(line => line[19..]) else {
+    panic("the times take three lines")
+  }
+
+  expect_figures_to_agree(bucket.cut(' ').0, schedule.cut(' ').0, faster)
+
+  tally = Tally { packets: 100, bucket_passed: 100, schedule_passed: 100, disagreements: [] }
+  shown = load_table([Row { load: :sparse, tally, speeds }])
+  cells = shown.lines()[1].words().list()
+  expect_figures_to_agree(cells[4], cells[6], cells[8..].join(" "))
+}
+
+// Either method may be the faster, on a trace with slow stretches and a machine with any load.
+test "faster agrees with the times of any rounds" (laps: u8, usual_ns: (u16, u16), load: u8) {
+  var bucket = Stopwatch(), schedule = Stopwatch()
+  for _ in 0..=laps {
+    stretch = 1 + Sim.below(3)
+    bucket.add_lap(2048, stretch * usual_ns.0 + interruption(load))
+    schedule.add_lap(2048, stretch * usual_ns.1 + interruption(load))
+  }
+
+  expect_reports_to_agree(stopwatch.compare(bucket, schedule))
+}
+
+fn interruption(load: u8) -> Int {
+  if Sim.below(256) < load { Sim.below(20_000) } else { 0 }
 }
