@@ -17,6 +17,7 @@ None.
 11. `fit` refuses just the traces that `replay` refuses, even if every answer was settled before the bad line.
 12. With `--header`, line 1 is never counted as a packet, and no later line is taken for a header.
 13. A report with `--header` has the same verdicts and answers as one without it, on the same trace with its header removed.
+14. `faster` never contradicts the two times beside it: a method that's named has the shorter time, and the ratio is the longer divided by the shorter, apart from rounding.
 
 ## Other rules
 - The bucket starts full, so a trace may open with a whole burst.

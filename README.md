@@ -67,22 +67,27 @@ The header is read once and isn't kept. The rest takes the time and memory that 
     $ tmp/policer bench
     rate 125000000 B/s, burst 15000 B, 100000 packets a trace, times per packet
     trace        load  marked  disagreements   bucket  arrival-time  faster
-    sparse         1%       0              0  1.93 ns       1.64 ns  arrival-time test, 1.16x
-    light         50%       0              0  1.88 ns       1.64 ns  arrival-time test, 1.16x
-    matched      100%    2118              0  1.87 ns       1.63 ns  arrival-time test, 1.15x
-    overloaded   200%   36305              0  1.88 ns       1.63 ns  arrival-time test, 1.15x
-    saturating  1000%   74576              0  1.92 ns       1.64 ns  arrival-time test, 1.15x
+    sparse         1%       0              0  2.46 ns       2.28 ns  arrival-time test, 1.08x
+    light         50%       0              0  2.53 ns       2.26 ns  arrival-time test, 1.12x
+    matched      100%    2118              0  2.82 ns       2.62 ns  arrival-time test, 1.07x
+    overloaded   200%   36305              0  2.39 ns       2.11 ns  arrival-time test, 1.13x
+    saturating  1000%   74576              0  2.38 ns       2.12 ns  arrival-time test, 1.12x
 
 With a large burst, a trace may be too short to empty the bucket, and its row then times passing traffic alone. If that happens to the overloaded or the saturating trace, a line on standard error says so after the table, and the exit code doesn't change:
 
     policer: the saturating trace marked nothing: use more --packets or a smaller --burst
 
 ## How the methods are timed
-Each method decides the packets one after another, on one core at a time, with the packets in that core's cache. A time is the median of several rounds, and the ratio compares the methods round by round.
+Each method decides the packets one after another, on one core at a time, with the packets in that core's cache. Their times are taken in several rounds.
 - **A long trace is timed as it's policed,** in laps of up to 2,048 packets. Packets that are far apart in a file are gathered first, so that the laps are long enough to time. Every packet is timed once under each method. The laps are dealt out in turn to up to 100 rounds. With only a lap or two in a round, the median is that of the trace's usual stretch, and not its mean.
 - **A trace of up to 131,072 packets is policed again and again,** for about 10 ms a method. For a file of 4 MiB or more, that limit is 16,384. Each pass also starts the method and allocates its list of verdicts, which together would be most of the time on a very short trace. So one of under 100 packets isn't timed.
 
-A run is brief, so its times show how busy the machine was at that moment, and the ratio is steadier than they are. Other cores go on reading or generating while a lap is timed. For the quietest figures, set `STET_CORES=1` and use a long trace.
+The figures are chosen from the rounds like this:
+- **The ratio** compares the methods round by round, and is the median of those comparisons.
+- **The two times** are always in that ratio. One is a method's median round, and the other is worked out from it. Either method's median could be used, and since an interruption only adds time, it's the one that gives the lower times.
+- **`faster`** names the method with the shorter time, and gives the longer time divided by the shorter, before they're rounded. It says `too close to tell` unless the ratio is over 1.05, more rounds point that way than chance would explain, and the times print differently. So it may say that of times that are well apart, if the rounds were uneven. If the clock can't time the rounds, it says `too quick to measure`, and each time is just that method's median.
+
+A busy machine can't make `faster` contradict the times, but it can still raise both times together. On a core that's shared with one busy process, a row's times may be twice the next row's, or more. The ratio is much steadier, though it may shrink enough to be too close to tell. It varies more once a trace is so long that every round is interrupted, and at worst the wrong method could come out ahead. Other cores go on reading or generating while a lap is timed. For the quietest figures, set `STET_CORES=1` and use a long trace.
 
 In 64 bits neither method branches on a verdict, so the load makes little difference. Both take about twice as long in 128 bits, which they need if the burst is over 2.3 GB, or the rate earns that much every few packets.
 
@@ -132,6 +137,7 @@ These are only tested:
 - Wording the summary, `fit`'s report, the table, the warnings and the errors, and writing them out. The summary's marked count is the packets less the passes.
 - That exit code 2 always means an error, and that `fit` otherwise exits with 0.
 - Generating traces, against a plain generator, and timing.
+- That `faster` agrees with the two times beside it. It's worked out from them, and the printed figures are read back for generated rounds and for real runs on busy cores.
 
 Since the real methods never disagree, the report of a disagreement and exit code 1 are tested by giving them different burst sizes. Both methods are also tested against a plain model, a nanosecond either side of rounding boundaries, and `fit` against a search by repeated replays.
 

@@ -118,11 +118,13 @@ pub fn load_warnings(rows: [Row]) -> Text {
 }
 
 fn winner(speeds: Speeds) -> Text {
-  match speeds.schedule_is {
-    :faster(ratio) => "arrival-time test, {ratio.to_fixed(2)}x"
-    :slower(ratio) => "token bucket, {(1.0 / ratio).to_fixed(2)}x"
-    :inconclusive(_) => "too close to tell"
-    :too_short => "too quick to measure"
+  (bucket, schedule) = (speeds.bucket_ns, speeds.schedule_ns)
+  match speeds.gap {
+    :unmeasured => "too quick to measure"
+    :unsettled => "too close to tell"
+    :settled if bucket.to_fixed(2) == schedule.to_fixed(2) => "too close to tell"
+    :settled if bucket < schedule => "token bucket, {(schedule / bucket).to_fixed(2)}x"
+    :settled => "arrival-time test, {(bucket / schedule).to_fixed(2)}x"
   }
 }
 

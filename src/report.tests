@@ -23,15 +23,19 @@ test "each disagreement is reported with its packet" {
 }
 
 test "the faster method is named, whichever it is" {
-  expect times(Speeds { bucket_ns: 3.0, schedule_ns: 2.0, schedule_is: :faster(1.5) }) == """
+  expect times(Speeds { bucket_ns: 3.0, schedule_ns: 2.0, gap: :settled }) == """
     token bucket:      3.00 ns per packet
     arrival-time test: 2.00 ns per packet
     faster:            arrival-time test, 1.50x
 
     """
-  expect winner(Speeds { bucket_ns: 2.0, schedule_ns: 4.0, schedule_is: :slower(0.5) })
-    == "token bucket, 2.00x"
-  expect winner(Speeds { bucket_ns: 2.0, schedule_ns: 2.0, schedule_is: :inconclusive(1.0) })
+  expect winner(Speeds { bucket_ns: 2.0, schedule_ns: 4.0, gap: :settled }) == "token bucket, 2.00x"
+  expect winner(Speeds { bucket_ns: 2.0, schedule_ns: 2.0, gap: :unsettled }) == "too close to tell"
+}
+
+test "no method is named if the rounds don't settle it, or the times print alike" {
+  expect winner(Speeds { bucket_ns: 3.0, schedule_ns: 2.0, gap: :unsettled }) == "too close to tell"
+  expect winner(Speeds { bucket_ns: 0.054, schedule_ns: 0.046, gap: :settled })
     == "too close to tell"
 }
 

@@ -7,9 +7,12 @@ import ./token_bucket { Bucket }
 import ./trace { Trace }
 import ./traffic { Contract }
 
-// Each time is the median of the rounds, in nanoseconds per packet. `schedule_is` says how the
-// arrival-time test compares with the bucket.
-pub data Speeds { bucket_ns: F64, schedule_ns: F64, schedule_is: timing.Comparison }
+// The times are in nanoseconds per packet. Which method is faster, and by how much, is worked out
+// from them alone, so it can't contradict them.
+pub data Speeds { bucket_ns: F64, schedule_ns: F64, gap: Gap }
+
+// Whether the rounds settle that one method is faster.
+pub type Gap = settled | unsettled | unmeasured
 
 // With fewer packets, the cost of starting each pass would show in the times.
 pub const min_trace = 100
@@ -77,11 +80,22 @@ pub fn time_repeatedly(contract: Contract, timed: Trace) -> Speeds {
 
 data Job { contract: Contract, timed: read Trace }
 
+// On a busy machine, one method's median round may have been interrupted when the other's wasn't.
+// The rounds' median ratio is far steadier, and with it either method's median gives both times. An
+// interruption only adds time, so the lower pair is the one that's kept.
 fn per_packet(bucket: timing.Case, schedule: timing.Case, packets: Int) -> Speeds {
+  (bucket_ns, schedule_ns) = (bucket.median() / F64(packets), schedule.median() / F64(packets))
+  (ratio, gap) = match schedule.compare(bucket) {
+    :faster(found) | :slower(found) if found.is_finite() => (found, Gap.settled)
+    :inconclusive(found) if found.is_finite() => (found, Gap.unsettled)
+    // The ratio is infinite if the clock didn't tick in half of the schedule's rounds.
+    else => return Speeds { bucket_ns, schedule_ns, gap: :unmeasured }
+  }
+
   Speeds {
-    bucket_ns: bucket.median() / F64(packets),
-    schedule_ns: schedule.median() / F64(packets),
-    schedule_is: schedule.compare(bucket),
+    bucket_ns: min(bucket_ns, schedule_ns * ratio),
+    schedule_ns: min(schedule_ns, bucket_ns / ratio),
+    gap,
   }
 }
 
@@ -89,7 +103,14 @@ test "a whole trace's time is shared among its packets" {
   bucket = timing.Case { name: "bucket", samples_ns: List.filled(25, 4000.0) }
   schedule = timing.Case { name: "schedule", samples_ns: List.filled(25, 2000.0) }
   expect per_packet(bucket, schedule, 1000)
-    == Speeds { bucket_ns: 4.0, schedule_ns: 2.0, schedule_is: :faster(2.0) }
+    == Speeds { bucket_ns: 4.0, schedule_ns: 2.0, gap: :settled }
+}
+
+test "a clock that misses half of the rounds gives no ratio" {
+  bucket = timing.Case { name: "bucket", samples_ns: [4000.0, 4000.0] }
+  schedule = timing.Case { name: "schedule", samples_ns: [0.0, 4000.0] }
+  expect per_packet(bucket, schedule, 1000)
+    == Speeds { bucket_ns: 4.0, schedule_ns: 2.0, gap: :unmeasured }
 }
 
 test "an interrupted lap doesn't change the time, and a slow stretch of the trace does" {
@@ -99,8 +120,7 @@ test "an interrupted lap doesn't change the time, and a slow stretch of the trac
     schedule.add_lap(1000, if lap == 7 { 5_000_000 } else { 2000 })
   }
 
-  expect compare(bucket, schedule)
-    == Speeds { bucket_ns: 4.0, schedule_ns: 2.0, schedule_is: :faster(2.0) }
+  expect compare(bucket, schedule) == Speeds { bucket_ns: 4.0, schedule_ns: 2.0, gap: :settled }
 }
 
 // Short traces and long ones both get their times here. The ratio is the steady figure on a busy
