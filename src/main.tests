@@ -180,6 +180,33 @@ test "the contract has to be given, and in range" with scenarios {
   })
 }
 
+test "replay and bench refuse an option that's given two values, or one twice" with scenarios {
+  with_tool(() => {
+    trace = "1500 0\n1500 1000\n"
+    expect run_command("replay --rate 1000 --rate 1500000000 --burst 1500", input: trace)
+      == refusal("--rate was given twice (see --help)")
+    expect run_command("replay --burst=1500 --rate 1000 --burst 1500", input: "1500 0\n")
+      == refusal("--burst was given twice (see --help)")
+    expect run_command("bench --seed 1 --packets 100 --seed 2")
+      == refusal("--seed was given twice (see --help)")
+  })
+}
+
+test "a flag may be repeated" with scenarios {
+  with_tool(() => {
+    trace =
+      "size,time\r \t\u{c}\r\n1500 0\r\n\r# second call\r\n1500 1499999999\r\n1500 1500000000\r\n"
+    command = "replay --header --list-marked --rate 1000 --burst 1500 --header --list-marked"
+    expect run_command(command, input: trace) == CommandResult {
+      stdout: "marked packet 1 (1500 B at 1499999999 ns)\n" + counts(2, 1) + untimed,
+    }
+
+    once = run_command("fit --header --rate 1000", input: trace)
+    expect once.exit_code == 0
+    expect run_command("fit --header --rate 1000 --header", input: trace) == once
+  })
+}
+
 fn expect_fit(arguments: Str, input: Str, lines: Str) {
   with_tool(() => {
     scenarios.write_file("trace.txt", input)
@@ -195,6 +222,22 @@ test "fit reads a file or standard input, and answers a repeated question twice"
     rate 0 B/s needs burst 7 B: packets 0 to 5 (7 B in 1000000000 ns)
     rate 3 B/s needs burst 4 B: packets 0 to 4 (6 B in 999999999 ns)
     """)
+}
+
+test "fit answers every rate and every burst, even one that's given twice" with scenarios {
+  expect_fit(
+    "--rate 1000 --burst 1500 --rate 1500000000 --rate 1000 --burst 1500",
+    "1500 0\n1500 1000\n",
+    """
+      packets:           2
+      offered:           3000 B in 1000 ns (3000000000 B/s)
+      rate 1000 B/s needs burst 3000 B: packets 0 to 1 (3000 B in 1000 ns)
+      rate 1500000000 B/s needs burst 1500 B: packets 0 to 0 (1500 B in 0 ns)
+      rate 1000 B/s needs burst 3000 B: packets 0 to 1 (3000 B in 1000 ns)
+      burst 1500 B needs rate 1500000000 B/s: packets 0 to 1 (3000 B in 1000 ns)
+      burst 1500 B needs rate 1500000000 B/s: packets 0 to 1 (3000 B in 1000 ns)
+      """,
+  )
 }
 
 test "fit gives no mean rate if no time passes" with scenarios {
