@@ -192,6 +192,35 @@ test "replay and bench refuse an option that's given two values, or one twice" w
   })
 }
 
+// The options come from the help, so one that's added later is tried too.
+test "no command drops a value that's given to any of its options" with scenarios {
+  (command, others) = each(
+    ("replay", ["--rate", "--burst"]),
+    ("fit", ["--rate", "--burst"]),
+    ("bench", ["--packets"]),
+  )
+
+  (joint, second) = (each(" ", "="), each(123, 456))
+  with_tool(() => {
+    var tried = 0
+    for line in run_command("{command} --help").stdout.lines() {
+      [option, "N", ..] = line.words().list() else continue
+      between = others.filter(other => other != option).map(other => "{other} 100").join(" ")
+      outcome = run_command("{command} {option} 123 {between} {option}{joint}{second}")
+      if command == "fit" {
+        expect outcome.stdout.count("{option.trim_prefix("--")} 123 ") == 1 + Int(second == 123)
+        expect outcome.stdout.contains("{option.trim_prefix("--")} {second} ")
+      } else {
+        expect outcome == refusal("{option} was given twice (see --help)")
+      }
+
+      tried += 1
+    }
+
+    expect tried >= 2
+  })
+}
+
 test "a flag may be repeated" with scenarios {
   with_tool(() => {
     trace =
