@@ -18,6 +18,7 @@ None.
 12. With `--header`, line 1 is never counted as a packet, and no later line is taken for a header.
 13. A report with `--header` has the same verdicts and answers as one without it, on the same trace with its header removed.
 14. `faster` never contradicts the two times beside it: a method that's named has the shorter time, and the ratio is the longer divided by the shorter, apart from rounding.
+15. No value that's given to an option is silently ignored: `fit` answers each one, and `replay` and `bench` refuse a second.
 
 ## Other rules
 - The bucket starts full, so a trace may open with a whole burst.

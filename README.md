@@ -26,6 +26,8 @@ Only an LF ends a line, and a CR is white space, so CR LF endings are fine. A co
 
 A trace of any length, with lines of any length, is policed in a few MB, and a file of 4 MiB or more is shared among up to 8 cores. `--list-marked` adds about 5 bytes for each marked packet, since nothing is printed until the whole trace is known to be valid, and a few MB for each of those cores. Reading is quickest when the lines all have the same spacing and no comments come between them.
 
+In `replay` and `bench`, an option that takes a value is refused if it's given twice, even with the same value. Repeating `--header` or `--list-marked` is harmless.
+
 The exit code is 0 if the methods agree, 1 if they don't, and 2 for a bad option, output that can't be written (help included), or a bad trace, such as one whose time goes backward. If the output's reader stops early, as `head` does, the run ends quietly with 141.
 
 ## Find the contract that a trace needs
@@ -128,7 +130,7 @@ The input is read in *pieces* of whole lines, and its packets are handled in *ba
 The proofs don't follow a value from one core to another, so they don't show that each step is given every batch, in order. **Once the packets have been read, that's checked at run time:** a method panics unless a batch starts at the index and time where its last one ended, and so does the final count unless both methods decided as many packets as were read or generated. Each of `fit`'s questions is checked in the same two ways.
 
 These are only tested:
-- Reading the options, and passing the contract to the methods. For `fit`, making the questions and pairing them with their answers.
+- Reading the options, refusing one that's repeated, and passing the contract to the methods. For `fit`, making the questions and pairing them with their answers.
 - That `fit` refuses just the traces that `replay` does, which comes of their sharing a reader.
 - That `--header` checks and skips all of line 1 and no more, so that the rest gives the answers that it would by itself, with line numbers one higher.
 - Cutting the input into pieces, reading each once and in order, dropping a byte-order mark, and joining a shortened line to the rest of it.

@@ -157,7 +157,7 @@ fn main() -> u8 {
   claim before cli.read<Command>(_, _, _, _, prints_help) { not prints_help }
   claim before cli.report(stop) { stop.reason is not :help }
 
-  command = cli.read<Command>("policer", prints_help: false) catch e {
+  command = cli.read<Command>("policer", reject_repeats: true, prints_help: false) catch e {
     if e.reason is not :help { return cli.report(e) }
 
     print_help(e.help) catch error { return report_io_error(error) }
