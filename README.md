@@ -91,7 +91,10 @@ The figures are chosen from the rounds like this:
 
 A busy machine can't make `faster` contradict the times, but it can still raise both times together. On a core that's shared with one busy process, a row's times may be twice the next row's, or more. The ratio is much steadier, though it may shrink enough to be too close to tell. It varies more once a trace is so long that every round is interrupted, and at worst the wrong method could come out ahead. Other cores go on reading or generating while a lap is timed. For the quietest figures, set `STET_CORES=1` and use a long trace.
 
-In 64 bits neither method branches on a verdict, so the load makes little difference. Both take about twice as long in 128 bits, which they need if the burst is over 2.3 GB, or the rate earns that much every few packets.
+### What changes the times
+The methods need 128 bits if the burst is over 2.3 GB, or the rate earns that much every few packets. The figures here are from one machine, with `STET_CORES=1`.
+- **In 64 bits, packets that are larger than the burst size matter.** While no packet is, as in all of `bench`'s traces, the load makes little difference. But both methods branch on that size, so an unpredictable mix of packets over and under it can triple both times. Random sizes from 64 to 1,500 B at `--rate 10000000000` took both about 9 ns with `--burst 782`, and 3 to 6 ns with `--burst 15000`. A trace of a thousand packets or so hides this, since the processor learns it as it's repeated.
+- **In 128 bits, marks slow the bucket alone.** It takes about twice its 64-bit time while packets pass, and up to about four times when passes and marks are mixed. The arrival-time test takes about one and a half times its own, at any load. `bench --burst 3000000000 --packets 40000000` gave the bucket 4.70 ns when sparse and 9.78 ns when overloaded, against 2.6 ns with the default burst. The arrival-time test stayed at 3.95 ns.
 
 ## What's proved
 The input is read in *pieces* of whole lines, and its packets are handled in *batches*.

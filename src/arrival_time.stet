@@ -135,7 +135,7 @@ data NarrowSchedule { due: Due }
 
 type Due = Int where 0 <= it < 2 * narrow.limit
 
-// Each `if` only chooses a value, so the time doesn't depend on the verdicts.
+// Each `if` only chooses a value, so the only branch is for a packet that's larger than the burst.
 inline fn NarrowSchedule.admit(edit self, window: Window, now: Amount, packet: Packet) -> Bool {
   spec lead = max(old @due - now, 0) + price(packet)
 

@@ -1,4 +1,4 @@
-// Most packets can be policed in 64-bit integers, in half the time that 128 bits take. A method
+// Most packets can be policed in 64-bit integers, which is quicker than in 128 bits. A method
 // measures time from the start of a window, so the size of the arrival times doesn't matter, and
 // goes on until a packet falls outside it.
 //

@@ -158,7 +158,7 @@ fn Bucket.admit_window(
 // for a multiplication that depends on the one before.
 data NarrowBucket { tokens: Amount, refilled_at: Amount }
 
-// Each `if` only chooses a value, so the time doesn't depend on the verdicts.
+// Each `if` only chooses a value, so the only branch is for a packet that's larger than the burst.
 inline fn NarrowBucket.admit(edit self, window: Window, now: Amount, packet: Packet) -> Bool {
   spec exact = min(window.capacity, old @tokens + now - old @refilled_at)
 
