@@ -30,6 +30,13 @@ In `replay` and `bench`, an option that takes a value is refused if it's given t
 
 The exit code is 0 if the methods agree, 1 if they don't, and 2 for a bad option, output that can't be written (help included), or a bad trace, such as one whose time goes backward. If the output's reader stops early, as `head` does, the run ends quietly with 141.
 
+### A capture that's still being written
+`replay` and `fit` read a file only up to the size that it had when they opened it, whether it's named or redirected with `<`. **Packets that are added during the run are left out, with no warning.** A pipe is read until its writer closes it, and standard input that's already partly read, or open for writing too, until a read finds no more.
+
+A last line that was half written at that moment is read as if it ended there. That usually refuses the trace, with an error that its time goes backward or that it lacks a field, though the finished line would be fine. But if the time's first digits don't go backward, as on the first packet, the packet is counted with that wrong time.
+
+A file that shrinks, large or small, is refused with exit code 2 and `it's busy`, as soon as a read finds it too short. Other changes to it aren't noticed. For a whole report, wait until the capture has ended.
+
 ## Find the contract that a trace needs
 For each `--rate`, `fit` gives the smallest burst size at which `replay` marks nothing, and for each `--burst`, the smallest rate. It needs at least one of them, and either may be repeated. The rates are answered first, in the order given, and then the bursts.
 
@@ -136,6 +143,7 @@ These are only tested:
 - Reading the options, refusing one that's repeated, and passing the contract to the methods. For `fit`, making the questions and pairing them with their answers.
 - That `fit` refuses just the traces that `replay` does, which comes of their sharing a reader.
 - That `--header` checks and skips all of line 1 and no more, so that the rest gives the answers that it would by itself, with line numbers one higher.
+- How much is read of a file that grows or shrinks.
 - Cutting the input into pieces, reading each once and in order, dropping a byte-order mark, and joining a shortened line to the rest of it.
 - For a pipe or a file of under 4 MiB, carrying the line number and the last arrival time from one piece to the next, and the memory that reading takes. A whole run's memory was measured by hand.
 - Handing each piece from step to step, which is also simulated with the cores in many orders, and gathering the batches' listings and disagreements.
