@@ -171,7 +171,7 @@ fn add_line(edit recorded: Trace, line: [u8]) -> Packet? {
 }
 
 // Returns none for a line that's skipped.
-pub fn parse_line(line: [u8]) -> Packet? {
+fn parse_line(line: [u8]) -> Packet? {
   claim match meaning(line) {
     :skipped => succeeds and result is none
     :packet(packet) => succeeds and result == packet
