@@ -33,7 +33,7 @@ The exit code is 0 if the methods agree, 1 if they don't, and 2 for a bad option
 ### A capture that's still being written
 `replay` and `fit` read a file only up to the size that it had when they opened it, whether it's named or redirected with `<`. **Packets that are added during the run are left out, with no warning.** A pipe is read until its writer closes it, and standard input that's already partly read, or open for writing too, until a read finds no more.
 
-A last line that was half written at that moment is read as if it ended there. That usually refuses the trace, with an error that its time goes backward or that it lacks a field, though the finished line would be fine. But if the time's first digits don't go backward, as on the first packet, the packet is counted with that wrong time.
+A last line that was half written when the file was opened is read as if it ended there. That usually refuses the trace, with an error that its time goes backward or that it lacks a field, though the finished line would be fine. But if the time's first digits don't go backward, as on the first packet, the packet is counted with that wrong time.
 
 A file that shrinks, large or small, is refused with exit code 2 and `it's busy`, as soon as a read finds it too short. Other changes to it aren't noticed. For a whole report, wait until the capture has ended.
 
@@ -93,7 +93,7 @@ Each method decides the packets one after another, on one core at a time, with t
 
 The figures are chosen from the rounds like this:
 - **The ratio** compares the methods round by round, and is the median of those comparisons.
-- **The two times** are always in that ratio. One is a method's median round, and the other is worked out from it. Either method's median could be used, and since an interruption only adds time, it's the one that gives the lower times.
+- **The two times** are in that ratio. One is a method's median round, and the other is worked out from it. Either method's median could be used, and since an interruption only adds time, it's the one that gives the lower times.
 - **`faster`** names the method with the shorter time, and gives the longer time divided by the shorter, before they're rounded. It says `too close to tell` unless the ratio is over 1.05, more rounds point that way than chance would explain, and the times print differently. So it may say that of times that are well apart, if the rounds were uneven. If the clock can't time the rounds, it says `too quick to measure`, and each time is just that method's median.
 
 A busy machine can't make `faster` contradict the times, but it can still raise both times together. On a core that's shared with one busy process, a row's times may be twice the next row's, or more. The ratio is much steadier, though it may shrink enough to be too close to tell. It varies more once a trace is so long that every round is interrupted, and at worst the wrong method could come out ahead. Other cores go on reading or generating while a lap is timed. For the quietest figures, set `STET_CORES=1` and use a long trace.
