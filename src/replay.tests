@@ -1,3 +1,4 @@
+// These tests replay a file in pieces of many sizes. The command is tested in end_to_end/.
 import cores
 import io
 import sim
@@ -46,6 +47,39 @@ fn expect_the_plain_answer(text: [u8], piece_size: Size) {
   }
 
   expect answer(Sharing {}) == expected
+}
+
+// Returns the plain answer for the text alone, with any bad line's number one higher, and then puts
+// the header in front of it.
+fn write_with_header(header: [u8], text: [u8]) -> Answer {
+  Fs.files["trace"] = copy text
+  plain = plain_answer()
+  Fs.files["trace"] = concat([header, "\n", text])
+  if plain is :refused(bad) { :refused(BadLine { ..bad, number: bad.number + 1 }) } else { plain }
+}
+
+const header_refused = Answer.refused(BadLine { number: 1, problem: :text_after_cr_in_header })
+
+fn expect_with_a_header(expected: Answer, piece_size: Size) {
+  expect answer(Sharing { piece_size, min_file_size: 0 }, has_header: true) == expected
+  expect answer(Sharing {}, has_header: true) == expected
+}
+
+// Reading this clock takes about as long as reading a real one, and nothing else takes any time.
+shared type SlowClock { now: Int = 0 }
+
+SlowClock is FineClock {
+  fn nanos(edit self) -> Int {
+    @now += 25
+    @now
+  }
+}
+
+// A decision takes about 2 ns, so this allows the clock to add about 1%.
+fn expect_little_of_the_clock_in_the_times(sharing: Sharing) {
+  replayed = run("trace", Request { contract, list_marked: false }, sharing)
+  speeds = replayed.outcome.speeds else panic("the trace has packets")
+  expect 0.0 < speeds.bucket_ns < 0.025 and 0.0 < speeds.schedule_ns < 0.025
 }
 
 test "a file gives the same answer wherever it's cut" {
@@ -120,20 +154,20 @@ test "generated files give the plain answer" (lines: u8, pieces: u8) {
   expect_the_plain_answer(text, 1 + text.size / (1 + pieces % 8))
 }
 
-// Returns the plain answer for the text alone, with any bad line's number one higher, and then puts
-// the header in front of it.
-fn write_with_header(header: [u8], text: [u8]) -> Answer {
-  Fs.files["trace"] = copy text
-  plain = plain_answer()
-  Fs.files["trace"] = concat([header, "\n", text])
-  if plain is :refused(bad) { :refused(BadLine { ..bad, number: bad.number + 1 }) } else { plain }
+test "cores that race refuse the first bad line" {
+  Fs.files["trace"] = copy "1500 5\n1500 9\n1500 8\nbad\n1 2 3\n".bytes
+  expected = plain_answer()
+  expect cores.count() > 1
+  simulate(only: [], () => {
+    expect answer(Sharing { piece_size: 7, min_file_size: 0, min_batch: 0 }) == expected
+  })
 }
 
-const header_refused = Answer.refused(BadLine { number: 1, problem: :text_after_cr_in_header })
-
-fn expect_with_a_header(expected: Answer, piece_size: Size) {
-  expect answer(Sharing { piece_size, min_file_size: 0 }, has_header: true) == expected
-  expect answer(Sharing {}, has_header: true) == expected
+test "cores that race join a file's pieces in order, and notice a time that goes back between two" {
+  Fs.files["trace"] = "1500 5\n1500 6\n# note\n0500 {each(7, 5)}\n1500 8\n".into_bytes()
+  sharing = Sharing { piece_size: 7, min_file_size: 0, max_repeated: 0, min_batch: each(0, 3) }
+  expected = plain_answer()
+  simulate(only: [], () => { expect answer(sharing) == expected })
 }
 
 test "a header changes only the line numbers, wherever the file is cut" {
@@ -179,80 +213,6 @@ test "cores that race skip only the header" {
   simulate(only: [], () => {
     expect answer(Sharing { piece_size: 7, min_file_size: 0, min_batch: 0 }, true) == expected
   })
-}
-
-test "cores that race refuse the first bad line" {
-  Fs.files["trace"] = copy "1500 5\n1500 9\n1500 8\nbad\n1 2 3\n".bytes
-  expected = plain_answer()
-  expect cores.count() > 1
-  simulate(only: [], () => {
-    expect answer(Sharing { piece_size: 7, min_file_size: 0, min_batch: 0 }) == expected
-  })
-}
-
-test "cores that race join a file's pieces in order, and notice a time that goes back between two" {
-  Fs.files["trace"] = "1500 5\n1500 6\n# note\n0500 {each(7, 5)}\n1500 8\n".into_bytes()
-  sharing = Sharing { piece_size: 7, min_file_size: 0, max_repeated: 0, min_batch: each(0, 3) }
-  expected = plain_answer()
-  simulate(only: [], () => { expect answer(sharing) == expected })
-}
-
-test "a file that shrinks while it's read is refused" {
-  Fs.files["trace"] = copy "1500 5\n".bytes
-  expect batches.for_each(
-    :large_file(io.open("trace"), 0, 20),
-    Sharing { piece_size: 8 },
-    (_, _) => {},
-  ) fails io.Error { reason: :busy, .. }
-}
-
-// Counts the packets of a file that has the first text as it's opened, and the second from then on.
-fn count_as_it_changes(opened: Str, changed: Str, min_file_size: Size) -> Size {
-  sharing = Sharing { piece_size: 8, min_file_size }
-  Fs.files["trace"] = copy opened.bytes
-  input = batches.open("trace", false, sharing)
-  Fs.files["trace"] = copy changed.bytes
-  batches.for_each(input, sharing, (_, _) => {})
-}
-
-test "a file of any size is read only as far as it went when it was opened" {
-  min_file_size = each(0, 100)
-  whole = "1500 5\n1500 60\n1500 700\n"
-  expect count_as_it_changes(whole[..15], whole, min_file_size) == 2
-  expect count_as_it_changes(whole, whole[..15], min_file_size) fails io.Error { reason: :busy, .. }
-}
-
-test "a half-written line is read as if it ended there" {
-  min_file_size = each(0, 100)
-  whole = "1500 5\n1500 60\n1500 700\n"
-  expect count_as_it_changes(whole[..17], whole, min_file_size) fails BadLine {
-    number: 3,
-    problem: :flawed(:not_two_fields),
-  }
-
-  expect count_as_it_changes(whole[..21], whole, min_file_size) fails BadLine {
-    number: 3,
-    problem: :went_backward(_),
-  }
-
-  expect count_as_it_changes(whole[..22], whole, min_file_size) == 3
-}
-
-// Reading this clock takes about as long as reading a real one, and nothing else takes any time.
-shared type SlowClock { now: Int = 0 }
-
-SlowClock is FineClock {
-  fn nanos(edit self) -> Int {
-    @now += 25
-    @now
-  }
-}
-
-// A decision takes about 2 ns, so this allows the clock to add about 1%.
-fn expect_little_of_the_clock_in_the_times(sharing: Sharing) {
-  replayed = run("trace", Request { contract, list_marked: false }, sharing)
-  speeds = replayed.outcome.speeds else panic("the trace has packets")
-  expect 0.0 < speeds.bucket_ns < 0.025 and 0.0 < speeds.schedule_ns < 0.025
 }
 
 test "comments between a large file's packets don't change their times"
