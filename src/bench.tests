@@ -14,7 +14,7 @@ test "each load gets the plain version's tally" {
 }
 
 // Repeating a trace to time it comes after the race, and would leave time for few orders of it.
-test "so it does when cores race" {
+test "cores that race give each load the plain version's tally" {
   (packets, batch_size) = each((6, 2), (50, 9))
   expected = plain_tallies(packets)
   expect cores.count() > 1

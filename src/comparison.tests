@@ -154,7 +154,7 @@ test "both methods match the plain model" (contract: Contract, steps: List<Step>
   expect_the_model(contract, steps)
 }
 
-test "both methods match it when packets are about as large as the burst" (
+test "both methods match the plain model when packets are about as large as the burst" (
   rate: traffic.Rate,
   steps: List<(u8, Timing)>,
 ) {
@@ -164,7 +164,7 @@ test "both methods match it when packets are about as large as the burst" (
   }))
 }
 
-test "both methods match it on each side of every boundary in a long run" {
+test "both methods match the plain model on each side of every boundary in a long run" {
   rate = each(1, 3, 7, 999_999_999, 1_000_000_001, 12_500_000_000, (1 << 63) - 1)
   unit = each(1, 1 << 50)
   timings: List<Timing> = [:just_early, :just_in_time, :just_early, :just_late]

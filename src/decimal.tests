@@ -8,7 +8,7 @@ test "any number is written as interpolation would" (number: u64) {
   expect written(number) == "{number}".bytes
 }
 
-test "so is one on either side of gaining a digit" {
+test "a number on either side of gaining a digit is written as interpolation would" {
   number = u64(10).pow(each(0..20)) - u64(each(0, 1))
   expect written(number) == "{number}".bytes
 }

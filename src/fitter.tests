@@ -92,7 +92,10 @@ test "an answer is the one that replays would find" (question: Question, steps: 
 }
 
 // Small numbers give many ties, and thirds of a second fall beside the rounding boundaries.
-test "so it is when the trace is full of ties" (value: u8, steps: List<(u8, u8)>) {
+test "an answer is what replays would find when the trace is full of ties" (
+  value: u8,
+  steps: List<(u8, u8)>,
+) {
   unit = each(1, 333_333_333, 500_000_000)
   small = steps.map(((size, gap)) => (u64(size % 5), u64(gap % 4) * u64(unit)))
   expect_the_plain_answer(:burst_for(value % 12), small)
@@ -100,7 +103,10 @@ test "so it is when the trace is full of ties" (value: u8, steps: List<(u8, u8)>
 }
 
 // Each packet of the ramp is the start for some rate, and what follows it picks among them.
-test "and when the traffic keeps getting faster" (burst: u16, steps: List<(u8, u8)>) {
+test "an answer is what replays would find when the traffic keeps getting faster" (
+  burst: u16,
+  steps: List<(u8, u8)>,
+) {
   ramp = List.filled_by(60, i => (u64(3 * i), u64(1_000_000_000)))
   later = steps.first_items(20).map(((size, gap)) => (8 * u64(size), 40_000_000 * u64(gap)))
   expect_the_plain_answer(:rate_for(burst % 8000), ramp + later)

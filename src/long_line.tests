@@ -21,7 +21,7 @@ test "a line means the same wherever its start is shortened" {
   expect_the_same_meaning(each("", " \t") + size + "  " + arrival + each("", " \r", " 1 2 3"))
 }
 
-test "so does a generated one" (runs: u8) {
+test "a generated line means the same wherever its start is shortened" (runs: u8) {
   var line = List<u8>()
   for _ in 0..runs % 8 {
     byte = sim.one_of([u8('0'), '0', '1', '9', ' ', ' ', '\t', '\r', 0x0b, 0x0c, '#', 0xff])

@@ -65,7 +65,7 @@ test "replay reports a disagreement, and exits with 1" with scenarios {
   )
 }
 
-test "so does bench, if just one trace has one" with scenarios {
+test "bench reports a disagreement in just one trace, and exits with 1" with scenarios {
   run_report(
     () => report_bench(Contract { rate: 0, burst: 2 }, 100, [
       rigged_outcome(2),

@@ -225,8 +225,11 @@ test "comments between a large file's packets don't change their times"
   })
 }
 
-test "nor does any other layout, wherever it's cut" (padding: u8, padded_of_eight: u8, piece: u16)
-    with FineClock = SlowClock {} {
+test "a large file's layout doesn't change its times, wherever it's cut" (
+  padding: u8,
+  padded_of_eight: u8,
+  piece: u16,
+) with FineClock = SlowClock {} {
   filler = sim.one_of(["\n", " ", "\n#"]).repeat(padding % 32)
   group =
     "1500 5{filler}\n".repeat(padded_of_eight % 9) + "1500 5\n".repeat(8 - padded_of_eight % 9)

@@ -60,7 +60,7 @@ test "batches make the plain version's trace" (
     == plain_generate(contract, load, count, seed).packets
 }
 
-test "so they do at the lowest, the usual and the highest rate" {
+test "batches make the plain version's trace at the lowest, the usual and the highest rate" {
   contract = Contract { rate: u64(each(1, 125_000_000, (1 << 63) - 1)), burst: 15_000 }
   load = each(Load.all)
   expect generate(contract, load, 2501, 1).packets

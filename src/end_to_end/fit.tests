@@ -94,7 +94,7 @@ test "a stretch starts at a bucket that has only just filled" with scenarios {
   )
 }
 
-test "an empty trace needs nothing" with scenarios {
+test "fit finds that an empty trace needs nothing" with scenarios {
   expect_fit(
     "--rate 1000 --burst 0",
     "# nothing was captured\n",

@@ -91,7 +91,7 @@ test "a trace with CR endings doesn't pass for a header" with scenarios {
   })
 }
 
-test "nor does one whose packets are in another form, or a header that goes on after a CR"
+test "a header is refused for text after a CR that isn't a packet that could be read"
     with scenarios {
   with_tool(() => {
     for trace in ["size,time\r1500,0\r1500,1\r", "# port 3\rsize time\n1500 0\n"] {
