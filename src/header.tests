@@ -13,33 +13,37 @@ fn expect_wherever_it_is_cut(line: [u8], expected: Problem?) {
   expect header.problem() == expected
 }
 
+// The plain version has the whole line.
+fn plain_problem(line: [u8]) -> Problem? {
+  if line.trim_end().has('\r') { :text_after_cr_in_header } else { none }
+}
+
 test "a header may be names, a blank, a comment or a packet, with any ending" {
   line = each("size time", "", "# size time", "1500 0", "1 2 3") + each("", "\r", "\r\r", "\r \t")
   expect_wherever_it_is_cut(line, none)
 }
 
-test "text after a CR is refused, even if it isn't a packet that could be read" {
-  line = each("size\rtime", "\rsize time", "\r# size", "1500\r0", "1500 0\r# a\rb", "a\r1 2 3\r4")
-  expect_wherever_it_is_cut(line, :text_after_cr_in_header)
-}
-
-test "a packet after a CR is refused" {
-  opening = each("size time", "", "1500 0", "size\rtime\r\r# note")
-  packet = each("1500 0", " 0\t18446744073709551615 ", "0".repeat(30) + "1 2")
-  expect_wherever_it_is_cut(
-    "{opening}\r{packet}{each("", "\r", "\rend")}".bytes,
-    :text_after_cr_in_header,
+test "a header is refused for any text after a CR, whether or not it's a packet or in a comment" {
+  opening = each(
+    "",
+    "size",
+    "size time",
+    "1500",
+    "1500 0",
+    "#",
+    " # size time",
+    "\r#",
+    "a\r1 2 3",
+    "size\rtime\r\r# note",
   )
-}
 
-test "a comment is refused by the same rule, wherever its CR is" {
-  line = each("#", " # size time", "\r#", "") + "\r" + each("x", "1500 0\r1500 1\r", "# a")
-  expect_wherever_it_is_cut(line, :text_after_cr_in_header)
-}
-
-// The plain version has the whole line.
-fn plain_problem(line: [u8]) -> Problem? {
-  if line.trim_end().has('\r') { :text_after_cr_in_header } else { none }
+  packets = ["1500 0", " 0\t18446744073709551615 ", "0".repeat(30) + "1 2", "1500 0\r1500 1"]
+  others: List<Text> = ["time", "size time", "x", "0", "4", "# size", "# a", "# a\rb"]
+  for text in packets + others {
+    for ending in ["", "\r", "\rend"] {
+      expect_wherever_it_is_cut("{opening}\r{text}{ending}".bytes, :text_after_cr_in_header)
+    }
+  }
 }
 
 test "a generated header is judged as the plain version judges it" (runs: u8) {
