@@ -1,6 +1,6 @@
 import cores
-import sim
 import system { FakeDisk }
+import ./reading_helpers { Reading, attempt, damaged_trace }
 import ./replay
 import ./trace_file { BadLine }
 import ./traffic { Contract }
@@ -14,12 +14,8 @@ const questions: List<Question> = [
   :burst_for(0),
 ]
 
-type Ending = answered(Fitted) | refused(BadLine)
-
-fn ending(sharing: Sharing, has_header: Bool = false) -> Ending {
-  :answered(run("trace", questions, sharing, has_header) catch BadLine(bad) {
-    return :refused(bad)
-  })
+fn fit_file(sharing: Sharing, has_header: Bool = false) -> Reading<Fitted> {
+  attempt(() => run("trace", questions, sharing, has_header))
 }
 
 fn replay_refusal() -> BadLine? {
@@ -32,44 +28,35 @@ test "a file that's cut anywhere is answered as a stream is, or refused as repla
   lines: u8,
   pieces: u8,
 ) {
-  var text = "", time = 1_799_300_000_000_000_000
-  for _ in 0..lines {
-    time += if Sim.below(400) == 0 { -1 } else { Sim.below(1500) }
-    text.add(match Sim.below(300) {
-      0 => sim.one_of(["bad\n", "#\rhidden\n"])
-      1..=3 => "# note\n"
-      else => "{sim.one_of([64, 576, 1500])} {time}\n"
-    })
-  }
-
+  text = damaged_trace(lines)
   Fs.files["trace"] = copy text.bytes
-  expected = ending(Sharing {})
+  expected = fit_file(Sharing {})
   match expected {
-    :answered(_) => expect replay_refusal() is none
+    :accepted(_) => expect replay_refusal() is none
     :refused(bad) => expect replay_refusal() == bad
   }
 
   piece_size = 1 + text.size / (1 + pieces % 8)
   for min_batch in [0, 50] {
-    expect ending(Sharing { piece_size, min_file_size: 0, min_batch }) == expected
+    expect fit_file(Sharing { piece_size, min_file_size: 0, min_batch }) == expected
   }
 }
 
 test "a header changes no answer, wherever the file is cut" {
   text = "1500 5\n1500 6\n# note\n500 7\n1500 8\n"
   Fs.files["trace"] = copy text.bytes
-  expected = ending(Sharing {})
+  expected = fit_file(Sharing {})
   Fs.files["trace"] = "{each("size time", "9000 0", "")}\n{text}".into_bytes()
   for piece_size in 1..=text.size + 1 {
-    expect ending(Sharing { piece_size, min_file_size: 0 }, has_header: true) == expected
+    expect fit_file(Sharing { piece_size, min_file_size: 0 }, has_header: true) == expected
   }
 }
 
 test "cores that race give each question the batches in order" {
   Fs.files["trace"] = "1500 5\n1500 6\n# note\n0500 {each(7, 5)}\n1500 8\n".into_bytes()
-  expected = ending(Sharing {})
+  expected = fit_file(Sharing {})
   expect cores.count() > 1
   simulate(only: [], () => {
-    expect ending(Sharing { piece_size: 7, min_file_size: 0, min_batch: 0 }) == expected
+    expect fit_file(Sharing { piece_size: 7, min_file_size: 0, min_batch: 0 }) == expected
   })
 }

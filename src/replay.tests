@@ -4,6 +4,7 @@ import io
 import sim
 import system { FakeDisk }
 import ./comparison { Tally }
+import ./reading_helpers { Reading, attempt, damaged_trace }
 import ./trace { Trace }
 import ./trace_file { BadLine }
 import ./traffic { Packet }
@@ -12,57 +13,59 @@ with Fs, Disk, FileInfo, FileControl = FakeDisk.new()
 
 const contract = Contract { rate: 400_000_000, burst: 2000 }
 
-type Answer = policed(Tally, List<(Int, Packet)>) | refused(BadLine)
+// All that a replay finds, apart from the times.
+data Findings { tally: Tally, marked: List<(Int, Packet)> }
 
 // The plain version reads a line at a time, and then polices the whole trace.
-fn plain_answer() -> Answer {
-  var whole = Trace(), lines = 0
-  io.open("trace").each_line(line => {
-    lines = trace_file.add_lines(edit whole, concat([line, "\n"]), lines)
-  }) catch BadLine(bad) {
-    return :refused(bad)
-  }
+fn plain_replay() -> Reading<Findings> {
+  attempt(() => {
+    var whole = Trace(), lines = 0
+    io.open("trace").each_line(line => {
+      lines = trace_file.add_lines(edit whole, concat([line, "\n"]), lines)
+    })
 
-  verdicts = comparison.compare(contract, whole)
-  var marked = List<(Int, Packet)>()
-  for index, packet in whole.packets {
-    if not verdicts.bucket[index] { marked.push((index, packet)) }
-  }
+    verdicts = comparison.compare(contract, whole)
+    var marked = List<(Int, Packet)>()
+    for index, packet in whole.packets {
+      if not verdicts.bucket[index] { marked.push((index, packet)) }
+    }
 
-  :policed(comparison.plain_tally(whole, verdicts), marked)
+    Findings { tally: comparison.plain_tally(whole, verdicts), marked }
+  })
 }
 
-fn answer(sharing: Sharing, has_header: Bool = false) -> Answer {
-  request = Request { contract, list_marked: true }
-  replayed = run("trace", request, sharing, has_header) catch BadLine(bad) { return :refused(bad) }
-
-  :policed(replayed.outcome.tally, replayed.marked.flat_map(marks.unpack))
+fn replay_file(sharing: Sharing, has_header: Bool = false) -> Reading<Findings> {
+  attempt(() => {
+    replayed = run("trace", Request { contract, list_marked: true }, sharing, has_header)
+    Findings { tally: replayed.outcome.tally, marked: replayed.marked.flat_map(marks.unpack) }
+  })
 }
 
-fn expect_the_plain_answer(text: [u8], piece_size: Size) {
+fn expect_the_plain_replay(text: [u8], piece_size: Size) {
   Fs.files["trace"] = copy text
-  expected = plain_answer()
+  expected = plain_replay()
   for min_batch in [0, 2, stopwatch.min_batch] {
-    expect answer(Sharing { piece_size, min_file_size: 0, min_batch }) == expected
+    expect replay_file(Sharing { piece_size, min_file_size: 0, min_batch }) == expected
   }
 
-  expect answer(Sharing {}) == expected
+  expect replay_file(Sharing {}) == expected
 }
 
 // Returns the plain answer for the text alone, with any bad line's number one higher, and then puts
 // the header in front of it.
-fn write_with_header(header: [u8], text: [u8]) -> Answer {
+fn write_with_header(header: [u8], text: [u8]) -> Reading<Findings> {
   Fs.files["trace"] = copy text
-  plain = plain_answer()
+  plain = plain_replay()
   Fs.files["trace"] = concat([header, "\n", text])
   if plain is :refused(bad) { :refused(BadLine { ..bad, number: bad.number + 1 }) } else { plain }
 }
 
-const header_refused = Answer.refused(BadLine { number: 1, problem: :text_after_cr_in_header })
+const header_refused: Reading<Findings> =
+  :refused(BadLine { number: 1, problem: :text_after_cr_in_header })
 
-fn expect_with_a_header(expected: Answer, piece_size: Size) {
-  expect answer(Sharing { piece_size, min_file_size: 0 }, has_header: true) == expected
-  expect answer(Sharing {}, has_header: true) == expected
+fn expect_with_a_header(expected: Reading<Findings>, piece_size: Size) {
+  expect replay_file(Sharing { piece_size, min_file_size: 0 }, has_header: true) == expected
+  expect replay_file(Sharing {}, has_header: true) == expected
 }
 
 // Reading this clock takes about as long as reading a real one, and nothing else takes any time.
@@ -91,12 +94,12 @@ test "a file gives the same answer wherever it's cut" {
     "1500 5\n1500 9\n1500\n1500 8\n",
   )
 
-  for piece_size in 1..=text.size + 1 { expect_the_plain_answer(text, piece_size) }
+  for piece_size in 1..=text.size + 1 { expect_the_plain_replay(text, piece_size) }
 }
 
 test "a line may be far longer than a piece" {
   text = "1500 5\n#{"x".repeat(1500)}\n1500{" ".repeat(900)}6" + each("", "\n", "\n1 4")
-  expect_the_plain_answer(text, each(50, 400))
+  expect_the_plain_replay(text, each(50, 400))
 }
 
 test "a line that's too long to hold is read as a short one would be" {
@@ -113,13 +116,13 @@ test "a line that's too long to hold is read as a short one would be" {
   )
 
   text = each("", "\u{feff}", "1500 5\n") + line + each("", "\n1500 7\n1500 8")
-  expect_the_plain_answer(text, 5000)
+  expect_the_plain_replay(text, 5000)
 }
 
 test "a line that runs past a piece is the same wherever the reads end" {
   opening = each("", "\u{feff}", "1500 5\n")
   for length in 240..=320 {
-    expect_the_plain_answer("{opening}{" ".repeat(length)}2001 06\n1500 7".bytes, 48)
+    expect_the_plain_replay("{opening}{" ".repeat(length)}2001 06\n1500 7".bytes, 48)
   }
 }
 
@@ -129,45 +132,36 @@ test "a comment of any length is refused just if it has text after a CR" {
   (opening, text) = (each("#\r{gap}", "#x y z{gap}\r", "{gap}#{gap}\r{gap}"), each("", "1500 6"))
   ending = each("", "{gap}\n1500 7")
   Fs.files["trace"] = "1500 5\n{ending}".into_bytes()
-  expected: Answer = if text.is_empty() {
-    plain_answer()
+  expected: Reading<Findings> = if text.is_empty() {
+    plain_replay()
   } else {
     :refused(BadLine { number: 2, problem: :flawed(:text_after_cr) })
   }
 
   Fs.files["trace"] = "1500 5\n{opening}{text}{ending}".into_bytes()
-  expect answer(Sharing { piece_size: 9000, min_file_size: 0 }) == expected
-  expect answer(Sharing {}) == expected
+  expect replay_file(Sharing { piece_size: 9000, min_file_size: 0 }) == expected
+  expect replay_file(Sharing {}) == expected
 }
 
 test "generated files give the plain answer" (lines: u8, pieces: u8) {
-  var text = "", time = 1_799_300_000_000_000_000
-  for _ in 0..lines {
-    time += if Sim.below(400) == 0 { -1 } else { Sim.below(1500) }
-    text.add(match Sim.below(300) {
-      0 => "bad\n"
-      1..=3 => "# note\n"
-      else => "{sim.one_of([64, 576, 1500])} {time}\n"
-    })
-  }
-
-  expect_the_plain_answer(text, 1 + text.size / (1 + pieces % 8))
+  text = damaged_trace(lines)
+  expect_the_plain_replay(text, 1 + text.size / (1 + pieces % 8))
 }
 
 test "cores that race refuse the first bad line" {
   Fs.files["trace"] = copy "1500 5\n1500 9\n1500 8\nbad\n1 2 3\n".bytes
-  expected = plain_answer()
+  expected = plain_replay()
   expect cores.count() > 1
   simulate(only: [], () => {
-    expect answer(Sharing { piece_size: 7, min_file_size: 0, min_batch: 0 }) == expected
+    expect replay_file(Sharing { piece_size: 7, min_file_size: 0, min_batch: 0 }) == expected
   })
 }
 
 test "cores that race join a file's pieces in order, and notice a time that goes back between two" {
   Fs.files["trace"] = "1500 5\n1500 6\n# note\n0500 {each(7, 5)}\n1500 8\n".into_bytes()
   sharing = Sharing { piece_size: 7, min_file_size: 0, max_repeated: 0, min_batch: each(0, 3) }
-  expected = plain_answer()
-  simulate(only: [], () => { expect answer(sharing) == expected })
+  expected = plain_replay()
+  simulate(only: [], () => { expect replay_file(sharing) == expected })
 }
 
 test "a header changes only the line numbers, wherever the file is cut" {
@@ -211,7 +205,7 @@ test "a byte-order mark after a header isn't dropped from a large file" {
 test "cores that race skip only the header" {
   expected = write_with_header("9000 700 and more", "1500 5\n1500 6\n1500 {each(7, 5)}\n")
   simulate(only: [], () => {
-    expect answer(Sharing { piece_size: 7, min_file_size: 0, min_batch: 0 }, true) == expected
+    expect replay_file(Sharing { piece_size: 7, min_file_size: 0, min_batch: 0 }, true) == expected
   })
 }
 
