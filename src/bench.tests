@@ -5,7 +5,7 @@ const contract = Contract { rate: 125_000_000, burst: 3000 }
 fn plain_tallies(packets: Size) -> List<Tally> {
   Load.all.map(load => {
     whole = synthetic.plain_generate(contract, load, packets, 7)
-    comparison.plain_tally(whole, comparison.compare(contract, whole))
+    comparison.plain_tally(whole, comparison.police_both_ways(contract, whole))
   })
 }
 

@@ -16,7 +16,8 @@ fn police_in_batches<M: Method>(contract: Contract, whole: Trace, cuts: [Size]) 
   verdicts
 }
 
-pub fn compare(contract: Contract, whole: Trace, cuts: [Size] = []) -> Verdicts {
+// Gives a test both methods' verdicts on a whole trace. The program gets its own from the rig.
+pub fn police_both_ways(contract: Contract, whole: Trace, cuts: [Size] = []) -> Verdicts {
   Verdicts {
     bucket: police_in_batches<Bucket>(contract, whole, cuts),
     schedule: police_in_batches<Schedule>(contract, whole, cuts),
@@ -33,16 +34,16 @@ pub fn plain_tally(whole: Trace, verdicts: Verdicts) -> Tally {
   }
 }
 
-fn trace_of(packets: [Packet]) -> Trace {
+fn trace_from_packets(packets: [Packet]) -> Trace {
   var made = Trace()
   for packet in packets { made.add(packet) }
   made
 }
 
 fn expect_verdicts(contract: Contract, packets: [(u64, u64)], expected: List<Bool>) {
-  replayed = trace_of(packets.map(((size, arrival)) => Packet { size, arrival }))
-  expect compare(contract, replayed) == Verdicts { bucket: expected, schedule: expected }
-  expect compare(contract, replayed, cuts: [1, 0, 6, 150])
+  replayed = trace_from_packets(packets.map(((size, arrival)) => Packet { size, arrival }))
+  expect police_both_ways(contract, replayed) == Verdicts { bucket: expected, schedule: expected }
+  expect police_both_ways(contract, replayed, cuts: [1, 0, 6, 150])
     == Verdicts { bucket: expected, schedule: expected }
 }
 
@@ -72,14 +73,14 @@ test "a fraction that's earned while the bucket is full isn't kept" {
 test "a million gaps that each earn a fraction of a byte add up exactly" {
   // Each microsecond earns 0.007 bytes.
   packets = List.filled_by(1_000_001, i => Packet { size: 1, arrival: u64(i * 1000) })
-  verdicts = compare(Contract { rate: 7000, burst: 2 }, trace_of(packets))
+  verdicts = police_both_ways(Contract { rate: 7000, burst: 2 }, trace_from_packets(packets))
   expect verdicts.bucket.count(passed => passed) == 2 + 7000
   expect verdicts.schedule == verdicts.bucket
 }
 
 test "every disagreement is found" {
   verdicts = Verdicts { bucket: [true, true, false, false], schedule: [false, true, false, true] }
-  var batch = trace_of(List.filled_by(4, i => Packet { size: u64(i), arrival: 0 }))
+  var batch = trace_from_packets(List.filled_by(4, i => Packet { size: u64(i), arrival: 0 }))
   expect batch.move_to(Place { index: 100 })
   expect find_disagreements(batch, verdicts).map(found => found.index) == [100, 103]
 }
@@ -89,7 +90,8 @@ test "a tally counts each method's passes" (are_empty: List<Bool>, copies: u8) {
   all = List.filled(copies % 20, are_empty).flatten()
   var bucket = Policer<Bucket>(Contract { rate: 0, burst: 0 })
   var schedule = Policer<Schedule>(Contract { rate: 0, burst: 1 << 40 })
-  var batch = trace_of(all.map(is_empty => Packet { size: u64(Int(not is_empty)), arrival: 0 }))
+  var batch =
+    trace_from_packets(all.map(is_empty => Packet { size: u64(Int(not is_empty)), arrival: 0 }))
   var found = List<Disagreement>()
   for _ in 0..2 {
     expect batch.move_to(bucket.place)

@@ -6,7 +6,7 @@ import ./trace { Place }
 import ./traffic { Contract, Packet }
 
 // Each step is a packet's size and the gap before it. Time stops at the last nanosecond.
-fn trace_of(steps: [(u64, u64)]) -> Trace {
+fn trace_from_gaps(steps: [(u64, u64)]) -> Trace {
   var made = Trace()
   for (size, gap) in steps {
     made.add(Packet { size, arrival: made.end().time.saturating_add(gap) })
@@ -80,7 +80,7 @@ fn plain_answer(question: Question, whole: Trace) -> Answer {
 }
 
 fn expect_the_plain_answer(question: Question, steps: [(u64, u64)]) {
-  whole = trace_of(steps)
+  whole = trace_from_gaps(steps)
   expected = plain_answer(question, whole)
   for batch_size in [1, 3, 1000] {
     expect answer_in_batches(question, whole, batch_size) == expected
@@ -115,17 +115,17 @@ test "an answer is what replays would find when the traffic keeps getting faster
 test "the highest rate is an answer, and one more isn't" {
   (highest, second) = (u64.max_value() / 2, u64(1_000_000_000))
   question = Question.rate_for(highest + 1)
-  expect answer_in_batches(question, trace_of([(highest + 1, 0), (highest, second)]), 2)
+  expect answer_in_batches(question, trace_from_gaps([(highest + 1, 0), (highest, second)]), 2)
     == :needs(highest, Stretch { first: 0, last: 1, bytes: (1 << 64) - 1, nanoseconds: second })
-  expect answer_in_batches(question, trace_of([(highest + 1, 0), (highest + 1, second)]), 2)
+  expect answer_in_batches(question, trace_from_gaps([(highest + 1, 0), (highest + 1, second)]), 2)
     == :none_enough(Stretch { first: 0, last: 1, bytes: 1 << 64, nanoseconds: second })
 }
 
 test "the largest burst size is an answer, and one more isn't" {
   most = u64.max_value()
-  expect answer_in_batches(:burst_for(1), trace_of([(most, 0), (1, 1_000_000_000)]), 2)
+  expect answer_in_batches(:burst_for(1), trace_from_gaps([(most, 0), (1, 1_000_000_000)]), 2)
     == :needs(most, Stretch { first: 0, last: 0, bytes: i128(most), nanoseconds: 0 })
-  expect answer_in_batches(:burst_for(1), trace_of([(most, 0), (1, 999_999_999), (9, 0)]), 2)
+  expect answer_in_batches(:burst_for(1), trace_from_gaps([(most, 0), (1, 999_999_999), (9, 0)]), 2)
     == :none_enough(Stretch { first: 0, last: 1, bytes: 1 << 64, nanoseconds: 999_999_999 })
 }
 
@@ -133,7 +133,7 @@ test "a batch that's skipped, repeated or out of order isn't fitted" {
   sim.allow_panics(1)
   start = each(Place { index: 2, time: 9 }, Place {}, Place { index: 1, time: 8 })
   expect tasks.isolated(() => {
-    var fitting = Fitter(:burst_for(1)), batch = trace_of([(1, 9)])
+    var fitting = Fitter(:burst_for(1)), batch = trace_from_gaps([(1, 9)])
     fitting.add(batch)
     batch.restart(start)
     fitting.add(batch)

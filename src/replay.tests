@@ -24,7 +24,7 @@ fn plain_replay() -> Reading<Findings> {
       lines = trace_file.add_lines(edit whole, concat([line, "\n"]), lines)
     })
 
-    verdicts = comparison.compare(contract, whole)
+    verdicts = comparison.police_both_ways(contract, whole)
     var marked = List<(Int, Packet)>()
     for index, packet in whole.packets {
       if not verdicts.bucket[index] { marked.push((index, packet)) }

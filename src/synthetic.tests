@@ -109,7 +109,7 @@ test "a trace that would outlast the clock is refused" {
 test "a tenth of a saturating trace's bytes pass" {
   made = generate(gigabit, :saturating, 100_000, 1)
   var offered = 0, passed = 0
-  for index, conforms in comparison.compare(gigabit, made).bucket {
+  for index, conforms in comparison.police_both_ways(gigabit, made).bucket {
     offered += Int(made.packets[index].size)
     if conforms { passed += Int(made.packets[index].size) }
   }
