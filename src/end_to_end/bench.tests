@@ -64,8 +64,11 @@ test "bench refuses a trace that's too short to time" with scenarios {
 
 test "bench refuses traces that can't be made" with scenarios {
   with_tool(() => {
-    expect run_command("bench --rate 0")
-      == refusal("a load can't be made for a rate or a burst of 0")
+    for option in ["--rate", "--burst"] {
+      expect run_command("bench {option} 0")
+        == refusal("a load can't be made for a rate or a burst of 0")
+    }
+
     expect run_command("bench --rate 1 --packets 300000")
       == refusal("at this rate, that many packets would take over 2^64 ns")
   })

@@ -80,6 +80,14 @@ test "only line 1 is a header, and only on request" with scenarios {
   })
 }
 
+test "replay doesn't drop a byte-order mark that comes after a header" with scenarios {
+  with_tool(() => {
+    trace = "size time\n\u{feff}1500 0\n"
+    expect run_command("replay --header --rate 1000 --burst 1500", input: trace)
+      == refusal("line 2: the size isn't a whole number from 0 to 18446744073709551615")
+  })
+}
+
 test "a trace with CR endings doesn't pass for a header" with scenarios {
   command = each("replay", "fit") + " --header --rate 1000 --burst 1500"
   with_tool(() => {
@@ -101,6 +109,13 @@ test "a header is refused for text after a CR that isn't a packet that could be 
 
     scenarios.write_file("export.txt", "\u{feff}\r \t1500 0.000001\r1500 0.000002\r\n")
     expect run_command("fit export.txt --header --rate 1000") == refusal(text_in_header)
+  })
+}
+
+test "a vertical tab after a header's CR is text" with scenarios {
+  with_tool(() => {
+    expect run_command("fit --header --rate 1000", input: "size time\r\u{b}\n1500 0\n")
+      == refusal(text_in_header)
   })
 }
 

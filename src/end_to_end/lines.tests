@@ -1,6 +1,6 @@
 // Which lines of a trace are read, and which refuse it.
 import server/scenarios { CommandResult, run_command }
-import ./helpers { counts, refusal, thirds, thirds_summary, untimed, with_tool }
+import ./helpers { counts, expect_fit, refusal, thirds, thirds_summary, untimed, with_tool }
 
 test "a byte-order mark is dropped, but only at the start" with scenarios {
   with_tool(() => {
@@ -19,6 +19,24 @@ test "lines may end in CR LF or CR CR LF, and the last in CR" with scenarios {
       == CommandResult {
         stdout: "marked packet 1 (1500 B at 1499999999 ns)\n" + counts(2, 1) + untimed,
       }
+  })
+}
+
+test "a form feed or a tab is white space, and a number may have leading zeros" with scenarios {
+  trace = "\u{feff}1500\u{c}0\n\u{c}# second\n\t0064\t001000 "
+  expect_fit("trace.txt --rate 0 --burst 1500", trace, """
+    packets:           2
+    offered:           1564 B in 1000 ns (1564000000 B/s)
+    rate 0 B/s needs burst 1564 B: packets 0 to 1 (1564 B in 1000 ns)
+    burst 1500 B needs rate 64000000 B/s: packets 0 to 1 (1564 B in 1000 ns)
+    """)
+}
+
+test "a comment after a packet is a bad line, and no earlier mark is listed" with scenarios {
+  with_tool(() => {
+    command = "replay --list-marked --rate 1000 --burst 1500"
+    expect run_command(command, input: "1501 0\n64 9 # late\n")
+      == refusal("line 2: expected a size in bytes and an arrival time in nanoseconds")
   })
 }
 

@@ -26,6 +26,37 @@ test "marked packets are listed on request" with scenarios {
   })
 }
 
+test "a rate of 0 passes one burst for all time, to the last byte" with scenarios {
+  with_tool(() => {
+    trace = "1501 0\n1000 0\n501 0\n500 7\n0 7\n1 18446744073709551615\n"
+    listed = "marked packet 0 (1501 B at 0 ns)\nmarked packet 2 (501 B at 0 ns)\n"
+      + "marked packet 5 (1 B at 18446744073709551615 ns)\n"
+    expect run_command("replay --rate 0 --burst 1500 --list-marked", input: trace)
+      == CommandResult { stdout: listed + counts(3, 3) + untimed }
+  })
+}
+
+test "an idle day earns one burst and no more" with scenarios {
+  with_tool(() => {
+    trace = "1500 0\n1500 86400000000000\n1 86400000000000\n1 86400000999999\n1 86400001000000\n"
+    listed = "marked packet 2 (1 B at 86400000000000 ns)\n"
+      + "marked packet 3 (1 B at 86400000999999 ns)\n"
+    expect run_command("replay - --rate 1000 --burst 1500 --list-marked", input: trace)
+      == CommandResult { stdout: listed + counts(3, 2) + untimed }
+  })
+}
+
+test "the largest rate, burst, size and time are policed exactly" with scenarios {
+  with_tool(() => {
+    most = u64.max_value()
+    trace = "{most} 0\n{most} 2000000000\n{most - 1} 2000000000\n{most} {most}\n1 {most}\n"
+    listed = "marked packet 1 ({most} B at 2000000000 ns)\nmarked packet 4 (1 B at {most} ns)\n"
+    command = "replay --rate 9223372036854775807 --burst {most} --list-marked"
+    expect run_command(command, input: trace)
+      == CommandResult { stdout: listed + counts(3, 2) + untimed }
+  })
+}
+
 test "an empty trace has nothing to mark or to time" with scenarios {
   input = each("", "# nothing was captured\n")
   with_tool(() => {
