@@ -9,15 +9,16 @@ import ./stopwatch
 import ./trace { Trace }
 import ./trace_file
 
-// The sizes are in bytes. A piece and its packets fit in a core's cache, and a smaller file may
-// hold a trace that's short enough to be timed by repeating it. A larger one has as few as
-// `max_repeated` packets only if it's mostly comments, so little memory is spent on that. Pieces
-// are policed together until they have `min_batch` packets, or the times would mostly be the
-// clock's.
+// How a file is shared among the cores. Tests make these small.
 pub data Sharing {
+  // How many bytes a core reads at a time. A piece and its packets fit in the core's cache.
   piece_size: Size where it > 0 = 256 << 10,
+
+  // A file of fewer bytes is read as a stream, since it may well hold a short trace.
   min_file_size: Size = 4 << 20,
-  max_repeated: Size = stopwatch.max_short_trace / 8,
+
+  // Pieces are gathered until they have this many packets. The time for just a few would mostly be
+  // the clock's.
   min_batch: Size = stopwatch.min_batch,
 }
 

@@ -2,7 +2,7 @@
 import cores
 import ./relay { Relay }
 import ./rig { Buckets, Outcome, Records, Schedules }
-import ./stopwatch
+import ./short_trace { ShortTrace }
 import ./synthetic { Clocks, Draft, Load, Source }
 import ./trace { Trace }
 import ./traffic { Contract }
@@ -10,14 +10,13 @@ import ./traffic { Contract }
 locked port Drawing = Relay<Source>
 locked port Spacing = Relay<Clocks>
 
-// Returns an outcome for each of `Load.all`. The usual batch fits in a core's cache. A trace of up
-// to `max_repeated` packets is timed by repeating it.
+// Returns an outcome for each of `Load.all`. The usual batch fits in a core's cache.
 pub fn run(
   contract: Contract,
   packets: Size,
   seed: Int,
   batch_size: Size = 1 << 13,
-  max_repeated: Size = stopwatch.max_short_trace,
+  may_repeat: Bool = true,
 ) -> List<Outcome> {
   require batch_size > 0
 
@@ -25,10 +24,9 @@ pub fn run(
   traces = Load.all.size
   count = packets.ceil_div(batch_size)
   workers = relay.cores_for(count)
-  max_kept = if packets <= max_repeated { packets } else { 0 }
   with Buckets = rig.buckets(traces, contract),
       Schedules = rig.schedules(traces, contract),
-      Records = rig.records(traces, max_kept),
+      Records = rig.records(traces, ShortTrace(:generated(packets), may_repeat)),
       Drawing = relay.new(1, () => source),
       Spacing = relay.new(1, () => Clocks(contract, source)) {
     cores.each(workers, core => {

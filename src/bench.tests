@@ -19,7 +19,7 @@ test "cores that race give each load the plain version's tally" {
   expected = plain_tallies(packets)
   expect cores.count() > 1
   simulate(only: [], () => {
-    outcomes = run(contract, packets, 7, batch_size, max_repeated: 0)
+    outcomes = run(contract, packets, 7, batch_size, may_repeat: false)
     expect outcomes.map(outcome => outcome.tally) == expected
   })
 }

@@ -2,6 +2,7 @@
 import system { FakeStdout }
 import server/scenarios { CommandResult, run_command }
 import ./rig { Buckets, Records, Schedules }
+import ./short_trace { ShortTrace }
 import ./trace { Trace }
 import ./traffic { Packet }
 
@@ -16,7 +17,7 @@ fn rigged_outcome(schedule_burst: u64) -> Outcome {
   contract = Contract { rate: 0, burst: 2 }
   with Buckets = rig.buckets(1, contract),
       Schedules = rig.schedules(1, Contract { ..contract, burst: schedule_burst }),
-      Records = rig.records(1, 100) {
+      Records = rig.records(1, ShortTrace(:stream)) {
     var batch = Trace()
     for number in 0..100 {
       batch.restart(batch.end())

@@ -3,7 +3,7 @@ import ./batches { Sharing }
 import ./marks { Marks }
 import ./relay { Relay }
 import ./rig { Buckets, Outcome, Records, Schedules }
-import ./stopwatch
+import ./short_trace { Origin, ShortTrace }
 import ./traffic { Contract }
 
 // `marked` is empty unless it was asked for. It can't be printed any sooner, since a bad line
@@ -20,12 +20,13 @@ pub fn run(
   request: Request,
   sharing: Sharing = Sharing {},
   has_header: Bool = false,
+  may_repeat: Bool = true,
 ) -> Replayed {
   input = batches.open(path, has_header, sharing)
-  max_kept = if input is :stream(_) { stopwatch.max_short_trace } else { sharing.max_repeated }
+  origin: Origin = if input is :stream(_) { :stream } else { :large_file }
   with Buckets = rig.buckets(1, request.contract),
       Schedules = rig.schedules(1, request.contract),
-      Records = rig.records(1, max_kept),
+      Records = rig.records(1, ShortTrace(origin, may_repeat)),
       Listing = relay.new(1, () => List<Marks>()) {
     packets = batches.for_each(input, sharing, (number, batch) => {
       verdicts = rig.police(0, number, batch)

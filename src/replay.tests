@@ -8,6 +8,7 @@ import ./reading_helpers { Reading, attempt, damaged_trace }
 import ./trace { Trace }
 import ./trace_file { BadLine }
 import ./traffic { Packet }
+import ./stopwatch
 
 with Fs, Disk, FileInfo, FileControl = FakeDisk.new()
 
@@ -34,9 +35,14 @@ fn plain_replay() -> Reading<Findings> {
   })
 }
 
-fn replay_file(sharing: Sharing, has_header: Bool = false) -> Reading<Findings> {
+fn replay_file(
+  sharing: Sharing,
+  has_header: Bool = false,
+  may_repeat: Bool = true,
+) -> Reading<Findings> {
   attempt(() => {
-    replayed = run("trace", Request { contract, list_marked: true }, sharing, has_header)
+    request = Request { contract, list_marked: true }
+    replayed = run("trace", request, sharing, has_header, may_repeat)
     Findings { tally: replayed.outcome.tally, marked: replayed.marked.flat_map(marks.unpack) }
   })
 }
@@ -80,7 +86,7 @@ SlowClock is FineClock {
 
 // A decision takes about 2 ns, so this allows the clock to add about 1%.
 fn expect_little_of_the_clock_in_the_times(sharing: Sharing) {
-  replayed = run("trace", Request { contract, list_marked: false }, sharing)
+  replayed = run("trace", Request { contract, list_marked: false }, sharing, may_repeat: false)
   speeds = replayed.outcome.speeds else panic("the trace has packets")
   expect 0.0 < speeds.bucket_ns < 0.025 and 0.0 < speeds.schedule_ns < 0.025
 }
@@ -159,9 +165,9 @@ test "cores that race refuse the first bad line" {
 
 test "cores that race join a file's pieces in order, and notice a time that goes back between two" {
   Fs.files["trace"] = "1500 5\n1500 6\n# note\n0500 {each(7, 5)}\n1500 8\n".into_bytes()
-  sharing = Sharing { piece_size: 7, min_file_size: 0, max_repeated: 0, min_batch: each(0, 3) }
+  sharing = Sharing { piece_size: 7, min_file_size: 0, min_batch: each(0, 3) }
   expected = plain_replay()
-  simulate(only: [], () => { expect replay_file(sharing) == expected })
+  simulate(only: [], () => { expect replay_file(sharing, may_repeat: false) == expected })
 }
 
 test "a header changes only the line numbers, wherever the file is cut" {
@@ -212,11 +218,7 @@ test "cores that race skip only the header" {
 test "comments between a large file's packets don't change their times"
     with FineClock = SlowClock {} {
   Fs.files["trace"] = "1500 5\n#{"x".repeat(100)}\n".repeat(5000).into_bytes()
-  expect_little_of_the_clock_in_the_times(Sharing {
-    piece_size: 2000,
-    min_file_size: 0,
-    max_repeated: 0,
-  })
+  expect_little_of_the_clock_in_the_times(Sharing { piece_size: 2000, min_file_size: 0 })
 }
 
 test "a large file's layout doesn't change its times, wherever it's cut" (
@@ -231,6 +233,5 @@ test "a large file's layout doesn't change its times, wherever it's cut" (
   expect_little_of_the_clock_in_the_times(Sharing {
     piece_size: 1000 + Int(piece),
     min_file_size: 0,
-    max_repeated: 0,
   })
 }

@@ -5,6 +5,7 @@ import ./arrival_time { Schedule }
 import ./comparison { Disagreement, Tally, Verdicts }
 import ./policer { Policer }
 import ./relay { Relay }
+import ./short_trace { ShortTrace }
 import ./stopwatch { Speeds }
 import ./token_bucket { Bucket }
 import ./trace { Trace }
@@ -14,8 +15,7 @@ pub locked port Buckets = Relay<Policer<Bucket>>
 pub locked port Schedules = Relay<Policer<Schedule>>
 pub locked port Records = Relay<Record>
 
-// `short` has the whole trace, until that has more than `max_kept` packets.
-pub type Record { disagreements: List<Disagreement>, short: Trace?, max_kept: Size }
+pub type Record { disagreements: List<Disagreement>, short: ShortTrace }
 
 pub fn buckets(traces: Size, contract: Contract) -> Relay<Policer<Bucket>> {
   relay.new(traces, () => Policer<Bucket>(contract))
@@ -25,9 +25,8 @@ pub fn schedules(traces: Size, contract: Contract) -> Relay<Policer<Schedule>> {
   relay.new(traces, () => Policer<Schedule>(contract))
 }
 
-// A trace of up to `max_kept` packets is kept, to be timed by repeating it.
-pub fn records(traces: Size, max_kept: Size) -> Relay<Record> {
-  relay.new(traces, () => Record { disagreements: [], short: Trace(), max_kept })
+pub fn records(traces: Size, short: ShortTrace) -> Relay<Record> {
+  relay.new(traces, () => Record { disagreements: [], short })
 }
 
 // Polices batch `number` of a trace, after those before it.
@@ -58,8 +57,7 @@ fn Record.add(edit self, batch: Trace, found: [Disagreement]) {
   claim @disagreements == old @disagreements + found
 
   @disagreements.extend(found)
-  if batch.end().index > @max_kept { @short = none }
-  if edit @short is some(short) { short.append(batch) }
+  @short.add(batch)
 }
 
 pub type Outcome { pub readonly tally: Tally, pub readonly speeds: Speeds? }
@@ -76,7 +74,7 @@ pub fn finish(lane: Size, contract: Contract, packets: Int) -> Outcome {
   if tally.packets != packets { panic("every packet is policed") }
   if tally.packets < stopwatch.min_trace { return Outcome { tally, speeds: none } }
 
-  speeds = match short {
+  speeds = match short.whole {
     some(whole) => stopwatch.time_repeatedly(contract, whole)
     none => stopwatch.compare(bucket.watch, schedule.watch)
   }

@@ -8,7 +8,7 @@ test "a trace whose last batch wasn't policed gets no outcome" {
   expect tasks.isolated(() => {
     with Buckets = buckets(1, contract),
         Schedules = schedules(1, contract),
-        Records = records(1, 0) {
+        Records = records(1, ShortTrace(:stream, may_repeat: false)) {
       var batch = Trace()
       batch.add(Packet { size: 1, arrival: 9 })
       _ = police(0, 0, batch)

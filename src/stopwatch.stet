@@ -1,5 +1,5 @@
 // Times the two methods. A long trace is timed as it's policed, a lap at a time. A short one would
-// be over too soon for that, so it's policed again and again.
+// be over too soon for that, so it's policed again and again. short_trace.stet says which is which.
 import extra/timing
 import ./arrival_time { Schedule }
 import ./policer
@@ -18,7 +18,7 @@ pub type Gap = settled | unsettled | unmeasured
 pub const min_trace = 100
 
 // The most packets in a lap. Reading the clock adds under 1% to so many.
-const lap_size = 2048
+pub const lap_size = 2048
 
 // A batch of so many packets has laps that are at least two thirds full.
 pub const min_batch = 2 * lap_size
@@ -26,9 +26,6 @@ pub const min_batch = 2 * lap_size
 // Laps are dealt out to the rounds in turn, so that each round covers every part of the trace, and
 // the median leaves out those that were interrupted.
 const max_rounds = 100
-
-// A longer trace has over 64 laps, and no longer fits in a core's cache.
-pub const max_short_trace = 64 * lap_size
 
 // The time that one method has taken on a trace.
 pub type Stopwatch { laps: Size = 0, rounds: List<Round> = [] }
