@@ -2,7 +2,7 @@
 // end yet keeps a few bytes in place of all that it has read.
 part proofs/long_line
 
-import ./comment
+import ./after_cr
 import ./proofs/words
 import ./trace_format { are_digits, has_text_after_cr, meaning, number_in }
 
@@ -30,7 +30,7 @@ pub fn shorten(start: [u8]) -> List<u8> {
 
   trimmed = start.trim_start()
   if trimmed.starts_with("#") {
-    example = comment.kind_of(trimmed).example.bytes
+    example = after_cr.kind_of(trimmed).shortest_comment.bytes
     prove every rest: Rest { meaning(example + rest.bytes) == meaning(start + rest.bytes) } by {
       comment_means_the_same(start, example, rest.bytes)
     }

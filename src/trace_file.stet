@@ -1,7 +1,7 @@
 // Reads a recorded trace. Each line has a packet's size in bytes and then its arrival time in
 // nanoseconds, with spaces or tabs between them. Blank lines and those that begin with # are
 // skipped, unless there's text after a CR in the comment.
-import ./comment
+import ./after_cr
 import ./line_shape { Shape }
 import ./trace { Trace, WentBackward }
 import ./trace_format { Line, has_lines, is_flawless, line_at, line_start, meaning, packets_on }
@@ -45,6 +45,9 @@ pub spec fn Problem.is_true_of(self, line: Line, recorded: Trace) -> Bool {
       and backward.previous == (recorded.packets.last()?.arrival else recorded.start.time)
       and backward.arrival == packet.arrival
       and backward.arrival < backward.previous
+
+    // A header is skipped before any line is parsed, so the claims that use this say that parsing
+    // never gives its problem. `Header.problem` has the claim on when that one is true.
     :text_after_cr_in_header => false
   }
 }
@@ -182,7 +185,7 @@ fn parse_line(line: [u8]) -> Packet? {
 
   trimmed = line.trim_start()
   if trimmed.starts_with("#") {
-    if comment.kind_of(trimmed) is :text_after_cr { fail Flaw.text_after_cr }
+    if after_cr.kind_of(trimmed) is :text_after_cr { fail Flaw.text_after_cr }
     return none
   }
 
