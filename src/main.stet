@@ -7,6 +7,7 @@ import io
 import ./bench
 import ./fit { Fitted }
 import ./fitter { Question }
+import ./listing
 import ./marks { Marks }
 import ./relay { Relay }
 import ./replay { Replayed }
@@ -61,7 +62,7 @@ fn print_marked(marked: [Marks]) {
   with Printing = relay.new(1, () => ()) {
     cores.each(workers, core => {
       for number in core..marked.size by workers {
-        lines = report.marked(marked[number])
+        lines = listing.marked(marked[number])
         relay.in_turn(Printing, 0, number, (edit _) => io.with_stdout(add => add(lines)))
       }
     })

@@ -39,13 +39,6 @@ test "no method is named if the rounds don't settle it, or the times print alike
     == "too close to tell"
 }
 
-test "a marked packet's numbers are printed in full" (packet: Packet) {
-  var replayed = Trace()
-  replayed.add(packet)
-  expect marked(Marks.of(replayed, [false]))
-    == "marked packet 0 ({packet.size} B at {packet.arrival} ns)\n".bytes
-}
-
 // The bucket takes 1.1 times as long, but another process has half of the core in 51 of the
 // arrival-time test's rounds, and in 45 of the bucket's.
 test "a busy core doesn't give the faster method the longer time" {
