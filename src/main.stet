@@ -104,24 +104,19 @@ fn report_bench(contract: Contract, packets: Int, outcomes: [Outcome]) -> u8 {
     every row in shown { row.tally.packets >= 100 }
   }
 
-  var rows = List<report.Row>(), disagreements = ""
+  var rows = List<report.Row>()
   for lane, outcome in outcomes {
-    load = Load.all[lane]
-    for line in report.disagreements(outcome.tally).lines() {
-      disagreements.add("{load.name}: {line}\n")
-    }
-
     speeds = outcome.speeds else panic("--packets is enough to time")
-    rows.push(report.Row { load, tally: outcome.tally, speeds })
+    rows.push(report.Row { load: Load.all[lane], tally: outcome.tally, speeds })
   }
 
   io.with_stdout(add => {
     add(report.bench_heading(contract, packets))
     add(report.load_table(rows))
-    add(disagreements)
+    add(report.load_disagreements(rows))
   })
 
-  for warning in report.load_warnings(rows).lines() { io.print_error(warning) }
+  for warning in rows.filter_map(report.load_warning) { io.print_error(warning.unquoted()) }
 
   exit_code(outcomes)
 }
@@ -141,7 +136,7 @@ fn print_help(lines: [LogLine]) {
 }
 
 // Returns the exit code.
-fn report_io_error(error: io.Error) -> u8 { io.report(2, "policer: {error}") }
+fn report_io_error(error: io.Error) -> u8 { io.report(2, report.diagnostic("{error}")) }
 
 fn main() -> u8 {
   // Unless it ends in an error, the exit code says whether a disagreement was found.
@@ -181,8 +176,8 @@ fn main() -> u8 {
     }
   } catch e {
     match e {
-      BadLine(bad) => io.report(2, "policer: line {bad.number}: {bad.problem}")
-      synthetic.Impossible(reason) => io.report(2, "policer: {reason.message}")
+      BadLine(bad) => io.report(2, report.bad_line(bad))
+      synthetic.Impossible(reason) => io.report(2, report.diagnostic(reason.message))
       relay.Abandoned(_) => panic("a core gives up only after another has failed")
       io.Error(error) => report_io_error(error)
     }

@@ -1,12 +1,16 @@
-// Words the results. Each function returns whole lines.
+// Words the reports, the warnings and the errors, and leaves main.stet to print them. A report's
+// parts are whole lines, each with its LF.
 import big { Integer }
 import unicode
-import ./comparison { Tally }
+import ./comparison { Disagreement, Tally }
 import ./fitter { Answer, Question }
 import ./stopwatch { Speeds }
 import ./stretch { Offered, Stretch }
 import ./synthetic { Load }
-import ./traffic { Contract, Packet }
+import ./trace_file { BadLine }
+import ./traffic { Contract }
+
+// The report of `replay`.
 
 // How many packets each method passed and marked, and then any that they disagree on.
 pub fn summary(tally: Tally) -> Text {
@@ -14,19 +18,7 @@ pub fn summary(tally: Tally) -> Text {
     + "token bucket:      {counts(tally.bucket_passed, tally.packets)}\n"
     + "arrival-time test: {counts(tally.schedule_passed, tally.packets)}\n"
     + "disagreements:     {tally.disagreements.size}\n"
-    + disagreements(tally)
-}
-
-// One line for each packet that the methods disagree on.
-pub fn disagreements(tally: Tally) -> Text {
-  var lines = ""
-  for found in tally.disagreements {
-    lines.add("disagreement on {describe(found.index, found.packet)}: ")
-    lines.add("the token bucket {action(found.bucket_passes)} it, ")
-    lines.add("and the arrival-time test {action(not found.bucket_passes)} it\n")
-  }
-
-  lines
+    + disagreements(tally, "")
 }
 
 pub fn times(speeds: Speeds) -> Text {
@@ -38,6 +30,10 @@ pub fn times(speeds: Speeds) -> Text {
 pub fn no_times() -> Text {
   "times:             too few packets to measure (under {stopwatch.min_trace})\n"
 }
+
+fn counts(passed: Int, packets: Int) -> Text { "{passed} passed, {packets - passed} marked" }
+
+// The report of `fit`.
 
 pub fn offered(total: Offered) -> Text {
   mean = if mean_rate(total) is some(rate) { " ({rate} B/s)" } else { "" }
@@ -75,6 +71,8 @@ fn packets_in(blame: Stretch) -> Text {
   "packets {blame.first} to {blame.last} ({blame.bytes} B in {blame.nanoseconds} ns)"
 }
 
+// The report of `bench`.
+
 pub fn bench_heading(contract: Contract, packets: Int) -> Text {
   "rate {contract.rate} B/s, burst {contract.burst} B, {packets} packets a trace, times per packet\n"
 }
@@ -102,17 +100,27 @@ pub fn load_table(rows: [Row]) -> Text {
   unicode.format_table(cells, [:left, :right, :right, :right, :right, :right])
 }
 
-// A trace that offers more than the contract's rate is there to time the methods as they mark.
-pub fn load_warnings(rows: [Row]) -> Text {
+// Each line starts with its trace's name.
+pub fn load_disagreements(rows: [Row]) -> Text {
+  rows.map(row => disagreements(row.tally, "{row.load.name}: ")).join("")
+}
+
+// What `replay` and `bench` share.
+
+// One line for each packet that the methods disagree on.
+fn disagreements(tally: Tally, label: Str) -> Text {
   var lines = ""
-  for row in rows {
-    if row.load.percent > 100 and row.tally.bucket_passed == row.tally.packets {
-      lines.add("policer: the {row.load.name} trace marked nothing: ")
-      lines.add("use more --packets or a smaller --burst\n")
-    }
+  for Disagreement { index, packet, bucket_passes } in tally.disagreements {
+    lines.add("{label}disagreement on packet {index} ({packet.size} B at {packet.arrival} ns): ")
+    lines.add("the token bucket {action(bucket_passes)} it, ")
+    lines.add("and the arrival-time test {action(not bucket_passes)} it\n")
   }
 
   lines
+}
+
+fn action(conforms: Bool) -> Str {
+  if conforms { "passes" } else { "marks" }
 }
 
 fn winner(speeds: Speeds) -> Text {
@@ -126,12 +134,15 @@ fn winner(speeds: Speeds) -> Text {
   }
 }
 
-fn describe(index: Int, packet: Packet) -> Text {
-  "packet {index} ({packet.size} B at {packet.arrival} ns)"
-}
+// What goes to standard error. Each of these is one line, without its LF.
 
-fn action(conforms: Bool) -> Str {
-  if conforms { "passes" } else { "marks" }
-}
+pub fn diagnostic(message: LogLine) -> LogLine { "policer: {message}" }
 
-fn counts(passed: Int, packets: Int) -> Text { "{passed} passed, {packets - passed} marked" }
+pub fn bad_line(bad: BadLine) -> LogLine { diagnostic("line {bad.number}: {bad.problem}") }
+
+// A trace that offers more than the contract's rate is there to time the methods as they mark.
+pub fn load_warning(row: Row) -> LogLine? {
+  if row.load.percent <= 100 or row.tally.bucket_passed != row.tally.packets { return none }
+
+  diagnostic("the {row.load.name} trace marked nothing: use more --packets or a smaller --burst")
+}

@@ -7,7 +7,7 @@ import ./trace { Trace }
 test "each disagreement is reported with its packet" {
   var replayed = Trace()
   for size in [10, 20, 30] {
-    replayed.add(Packet { size: u64(size), arrival: u64(size * 100) })
+    replayed.add(traffic.Packet { size: u64(size), arrival: u64(size * 100) })
   }
 
   verdicts = Verdicts { bucket: [true, true, false], schedule: [false, true, true] }
