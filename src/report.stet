@@ -125,7 +125,7 @@ fn action(conforms: Bool) -> Str {
 
 fn winner(speeds: Speeds) -> Text {
   (bucket, schedule) = (speeds.bucket_ns, speeds.schedule_ns)
-  match speeds.gap {
+  match speeds.ranking {
     :unmeasured => "too quick to measure"
     :unsettled => "too close to tell"
     :settled if bucket.to_fixed(2) == schedule.to_fixed(2) => "too close to tell"

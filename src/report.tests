@@ -2,12 +2,13 @@ import sim
 import ./comparison { Verdicts }
 import ./stopwatch { Stopwatch }
 import ./trace { Trace }
+import ./traffic { Packet }
 
 // The real methods never disagree, so these verdicts are made up.
 test "each disagreement is reported with its packet" {
   var replayed = Trace()
   for size in [10, 20, 30] {
-    replayed.add(traffic.Packet { size: u64(size), arrival: u64(size * 100) })
+    replayed.add(Packet { size: u64(size), arrival: u64(size * 100) })
   }
 
   verdicts = Verdicts { bucket: [true, true, false], schedule: [false, true, true] }
@@ -23,19 +24,22 @@ test "each disagreement is reported with its packet" {
 }
 
 test "the faster method is named, whichever it is" {
-  expect times(Speeds { bucket_ns: 3.0, schedule_ns: 2.0, gap: :settled }) == """
+  expect times(Speeds { bucket_ns: 3.0, schedule_ns: 2.0, ranking: :settled }) == """
     token bucket:      3.00 ns per packet
     arrival-time test: 2.00 ns per packet
     faster:            arrival-time test, 1.50x
 
     """
-  expect winner(Speeds { bucket_ns: 2.0, schedule_ns: 4.0, gap: :settled }) == "token bucket, 2.00x"
-  expect winner(Speeds { bucket_ns: 2.0, schedule_ns: 2.0, gap: :unsettled }) == "too close to tell"
+  expect winner(Speeds { bucket_ns: 2.0, schedule_ns: 4.0, ranking: :settled })
+    == "token bucket, 2.00x"
+  expect winner(Speeds { bucket_ns: 2.0, schedule_ns: 2.0, ranking: :unsettled })
+    == "too close to tell"
 }
 
 test "no method is named if the rounds don't settle it, or the times print alike" {
-  expect winner(Speeds { bucket_ns: 3.0, schedule_ns: 2.0, gap: :unsettled }) == "too close to tell"
-  expect winner(Speeds { bucket_ns: 0.054, schedule_ns: 0.046, gap: :settled })
+  expect winner(Speeds { bucket_ns: 3.0, schedule_ns: 2.0, ranking: :unsettled })
+    == "too close to tell"
+  expect winner(Speeds { bucket_ns: 0.054, schedule_ns: 0.046, ranking: :settled })
     == "too close to tell"
 }
 

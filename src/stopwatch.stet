@@ -9,10 +9,10 @@ import ./traffic { Contract }
 
 // The times are in nanoseconds per packet. Which method is faster, and by how much, is worked out
 // from them alone, so it can't contradict them.
-pub data Speeds { bucket_ns: F64, schedule_ns: F64, gap: Gap }
+pub data Speeds { bucket_ns: F64, schedule_ns: F64, ranking: Ranking }
 
 // Whether the rounds settle that one method is faster.
-pub type Gap = settled | unsettled | unmeasured
+pub type Ranking = settled | unsettled | unmeasured
 
 // With fewer packets, the cost of starting each pass would show in the times.
 pub const min_trace = 100
@@ -52,9 +52,10 @@ pub fn Stopwatch.add_lap(edit self, packets: Int, ns: Int) {
 
 // Both watches have timed the same batches.
 pub fn compare(bucket: Stopwatch, schedule: Stopwatch) -> Speeds {
-  per_packet(bucket.case("bucket"), schedule.case("schedule"), 1)
+  reconcile(bucket.case("bucket"), schedule.case("schedule"))
 }
 
+// Each sample is a round's time per packet.
 fn Stopwatch.case(self, name: Str) -> timing.Case {
   timing.Case { name, samples_ns: @rounds.map(round => F64(round.ns) / F64(round.packets)) }
 }
@@ -72,26 +73,34 @@ pub fn time_repeatedly(contract: Contract, timed: Trace) -> Speeds {
   })
 
   [bucket, schedule] = report.cases else panic("two cases were timed")
-  per_packet(bucket, schedule, timed.packets.size)
+  reconcile(bucket, schedule).divided_among(timed.packets.size)
 }
 
 data Job { contract: Contract, timed: read Trace }
 
+// Chooses a ratio from the rounds, and two times that are in that ratio. They're for whatever each
+// sample timed, which is a packet or a whole trace.
+//
 // On a busy machine, one method's median round may have been interrupted when the other's wasn't.
 // The rounds' median ratio is far steadier, and with it either method's median gives both times. An
 // interruption only adds time, so the lower pair is the one that's kept.
-fn per_packet(bucket: timing.Case, schedule: timing.Case, packets: Int) -> Speeds {
-  (bucket_ns, schedule_ns) = (bucket.median() / F64(packets), schedule.median() / F64(packets))
-  (ratio, gap) = match schedule.compare(bucket) {
-    :faster(found) | :slower(found) if found.is_finite() => (found, Gap.settled)
-    :inconclusive(found) if found.is_finite() => (found, Gap.unsettled)
+fn reconcile(bucket: timing.Case, schedule: timing.Case) -> Speeds {
+  (bucket_ns, schedule_ns) = (bucket.median(), schedule.median())
+  (ratio, ranking) = match schedule.compare(bucket) {
+    :faster(found) | :slower(found) if found.is_finite() => (found, Ranking.settled)
+    :inconclusive(found) if found.is_finite() => (found, Ranking.unsettled)
     // The ratio is infinite if the clock didn't tick in half of the schedule's rounds.
-    else => return Speeds { bucket_ns, schedule_ns, gap: :unmeasured }
+    else => return Speeds { bucket_ns, schedule_ns, ranking: :unmeasured }
   }
 
   Speeds {
     bucket_ns: min(bucket_ns, schedule_ns * ratio),
     schedule_ns: min(schedule_ns, bucket_ns / ratio),
-    gap,
+    ranking,
   }
+}
+
+// Turns a whole trace's times into times per packet.
+fn Speeds.divided_among(self, packets: Size) -> Speeds {
+  Speeds { ..self, bucket_ns: @bucket_ns / F64(packets), schedule_ns: @schedule_ns / F64(packets) }
 }
