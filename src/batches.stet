@@ -3,7 +3,7 @@
 import cores
 import io
 import ./joining { Progress }
-import ./pieces
+import ./pieces { LargeFile }
 import ./relay { Relay }
 import ./stopwatch
 import ./trace { Trace }
@@ -22,8 +22,7 @@ pub data Sharing {
   min_batch: Size = stopwatch.min_batch,
 }
 
-// A large file is read from the offset `first`, which is past any header.
-pub type Input = stream(io.Reader) | large_file(io.File, first: Size, size: Size)
+pub type Input = stream(io.Reader) | large_file(LargeFile)
 
 // Opens standard input if there's no path.
 pub fn open(path: Path?, has_header: Bool, sharing: Sharing) -> Input {
@@ -38,11 +37,14 @@ pub fn open(path: Path?, has_header: Bool, sharing: Sharing) -> Input {
     return open_stream(file.into_reader(), has_header)
   }
 
-  if not has_header { return :large_file(file, 0, stat.size) }
+  start_offset = if has_header { header_size(file, stat.size) } else { 0 }
+  :large_file(LargeFile { file, start_offset, end_offset: stat.size })
+}
 
-  var reader = file.reader(max_bytes: stat.size)
+fn header_size(file: io.File, file_size: Size) -> Size {
+  var reader = file.reader(max_bytes: file_size)
   pieces.skip_header(edit reader)
-  :large_file(file, reader.position(), stat.size)
+  reader.position()
 }
 
 fn open_stream(take reader: io.Reader, has_header: Bool) -> Input {
@@ -59,7 +61,7 @@ pub fn for_each<E: Copy>(
 ) -> Size {
   match take input {
     :stream(reader) => from_stream(reader, handle)
-    :large_file(file, first, size) => from_file(file, first, size, sharing, handle)
+    :large_file(large) => from_file(large, sharing, handle)
   }
 }
 
@@ -84,23 +86,21 @@ locked port Reading = Relay<Progress>
 locked port Gathering = Relay<Trace>
 
 fn from_file<E: Copy>(
-  file: io.File,
-  first: Size,
-  size: Size,
+  large: LargeFile,
   sharing: Sharing,
   handle: concurrent fn(Int, Trace) fails E,
 ) -> Size {
   piece_size = sharing.piece_size
-  count = (size - first).ceil_div(piece_size)
+  count = (large.end_offset - large.start_offset).ceil_div(piece_size)
   workers = relay.cores_for(count)
   with Reading = relay.new(1, () => Progress()), Gathering = relay.new(1, () => Trace()) {
     cores.each(workers, core => {
       var buffer = List<u8>(), batch = Trace()
       for number in core..count by workers {
-        from = first + number * piece_size
-        (start, end) =
-          pieces.read_from_file(file, first, size, from, min(from + piece_size, size), edit buffer)
-        text = buffer[start..end]
+        from_offset = large.start_offset + number * piece_size
+        to_offset = min(from_offset + piece_size, large.end_offset)
+        (start_index, end_index) = large.read_piece(from_offset, to_offset, edit buffer)
+        text = buffer[start_index..end_index]
         early = joining.read_early(text, edit batch)
         relay.in_turn(Reading, 0, number, (edit progress) => progress.join(text, edit batch, early))
         least = if number == count - 1 { 0 } else { sharing.min_batch }

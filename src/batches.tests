@@ -15,7 +15,7 @@ fn count_as_it_changes(opened: Str, changed: Str, min_file_size: Size) -> Size {
 test "a file that shrinks while it's read is refused" {
   Fs.files["trace"] = copy "1500 5\n".bytes
   expect for_each(
-    :large_file(io.open("trace"), 0, 20),
+    :large_file(LargeFile { file: io.open("trace"), start_offset: 0, end_offset: 20 }),
     Sharing { piece_size: 8 },
     (_, _) => {},
   ) fails io.Error { reason: :busy, .. }

@@ -46,62 +46,102 @@ pub fn each_from_stream<E>(take input: io.Reader, handle: fn([u8], Bool) fails E
   handle(concat([begun, without_mark(input.buffered(), is_first)]), true)
 }
 
+// A file that's read a piece at a time. Its lines start at `start_offset`, which is past any
+// header, and `end_offset` is the size that it had when it was opened. From here on, an offset is a
+// place in the file, and an index is a place in the buffer.
+pub data LargeFile { file: io.File, start_offset: Size, end_offset: Size }
+
+// Where the next read comes from, and where it goes.
+data Cursor { offset: Size, index: Size }
+
 // How far past a piece to read, in the hope of finding the end of its last line.
 const overrun = 256
 
-// Reads the lines that start at offsets `from..to` in a file of `size` bytes, and returns where
-// they are in the buffer. The first line of all starts at `first`.
-pub fn read_from_file(
-  file: io.File,
-  first: Size,
-  size: Size,
-  from: Size,
-  to: Size,
+// Reads the lines that start at `from_offset..to_offset`, and returns the indexes where they start
+// and end.
+pub fn LargeFile.read_piece(
+  self,
+  from_offset: Size,
+  to_offset: Size,
   edit buffer: List<u8>,
 ) -> (Size, Size) {
-  require first <= from < to <= size
+  require @start_offset <= from_offset < to_offset <= @end_offset
 
-  spec room = max(old buffer.size, 2 * (to - from + overrun) + 1 + long_line.max_size)
+  spec room = max(old buffer.size, 2 * (to_offset - from_offset + overrun) + 1 + long_line.max_size)
 
   // However long a line is, the buffer grows to only about two pieces.
   claim buffer.size <= room
 
-  // A line starts at `from` if the byte before it is an LF.
-  base = max(from - 1, first)
-  var next = min(to + overrun, size)
-  var held = fill(file, base, next - base, edit buffer, 0)
-  last = to - 1 - base
-  start = if from == first {
-    held - without_mark(buffer[..held], true).size
-  } else {
-    1 + (buffer[..last].find('\n') else return (0, 0))
-  }
+  // A line starts at `from_offset` if the byte before it is an LF, so that byte is read too.
+  read_offset = max(from_offset - 1, @start_offset)
+  var cursor = Cursor { offset: read_offset, index: 0 }
+  @fill(edit buffer, edit cursor, to_offset + overrun - read_offset)
 
-  var end = last + buffer[last..held].find_or_end('\n')
-  while end == held and next < size {
-    invariant every at in to - from + overrun + 1..end { buffer.get(at) != '\n' }
+  held = buffer[..cursor.index]
+  last_index = to_offset - 1 - read_offset
+  start_index = find_first_line(held, last_index, from_offset == @start_offset) else return (0, 0)
+  if held[last_index..].find('\n') is some(beyond) { return (start_index, last_index + beyond + 1) }
 
-    unfinished = if buffer[..held].find_last('\n') is some(at) { at + 1 } else { start }
-    short = long_line.shorten(buffer[unfinished..held])
-    buffer.truncate(unfinished)
-    buffer.extend(short)
-
-    count = min(to - from + overrun, size - next)
-    held = fill(file, next, count, edit buffer, unfinished + short.size)
-    next += count
-    end = unfinished + buffer[unfinished..held].find_or_end('\n')
-  }
-
-  (start, min(end + 1, held))
+  line_index = if held.find_last('\n') is some(index) { index + 1 } else { start_index }
+  read_size = to_offset - from_offset + overrun
+  (start_index, @finish_line(edit buffer, edit cursor, line_index, read_size))
 }
 
-// Reads `count` bytes from `offset` in the file to `at` in the buffer, and returns where they end.
-fn fill(file: io.File, offset: Size, count: Size, edit buffer: List<u8>, at: Size) -> Size {
-  buffer.grow_to(at + count, 0)
-  has_shrunk = file.read_at(offset, edit buffer[at..at + count]) < count
-  if has_shrunk { fail file.error(:busy) }
+// Returns the index of a piece's first line, or none if no line starts in it. `last_index` is that
+// of the piece's last byte.
+fn find_first_line(held: [u8], last_index: Size, is_first_piece: Bool) -> Size? {
+  require last_index < held.size
+  claim if result is some(index) { index <= held.size }
 
-  at + count
+  if is_first_piece { return held.size - without_mark(held, true).size }
+
+  1 + try held[..last_index].find('\n')
+}
+
+// Reads on to the end of the line that starts at `line_index`, and returns the index after it. What
+// it has of the line is shortened before each read.
+fn LargeFile.finish_line(
+  self,
+  edit buffer: List<u8>,
+  edit cursor: Cursor,
+  line_index: Size,
+  read_size: Size,
+) -> Size {
+  claim buffer.size <= max(old buffer.size, line_index + long_line.max_size + read_size)
+
+  while cursor.offset < @end_offset {
+    shorten_line(edit buffer, line_index, cursor.index)
+    cursor.index = buffer.size
+    @fill(edit buffer, edit cursor, read_size)
+    if buffer[line_index..cursor.index].find('\n') is some(size) { return line_index + size + 1 }
+  }
+
+  cursor.index
+}
+
+// Puts a stand-in in place of an unfinished line, and ends the buffer there.
+fn shorten_line(edit buffer: List<u8>, line_index: Size, end_index: Size) {
+  claim buffer.size <= line_index + long_line.max_size
+
+  short = long_line.shorten(buffer[line_index..end_index])
+  buffer.truncate(line_index)
+  buffer.extend(short)
+}
+
+// Reads `wanted` bytes at the cursor, or all that are left, and moves the cursor past them.
+fn LargeFile.fill(self, edit buffer: List<u8>, edit cursor: Cursor, wanted: Size) {
+  claim buffer.size <= max(old buffer.size, old cursor.index + wanted)
+  claim cursor.index <= old cursor.index + wanted
+
+  count = min(wanted, @end_offset - cursor.offset)
+  end_index = cursor.index + count
+  buffer.grow_to(end_index, 0)
+  has_shrunk = @file.read_at(cursor.offset, edit buffer[cursor.index..end_index]) < count
+
+  // A stream's reader fails with `busy` if its file shrinks, so the error is the same at any size.
+  if has_shrunk { fail @file.error(:busy) }
+
+  cursor = Cursor { offset: cursor.offset + count, index: end_index }
 }
 
 const byte_order_mark = "\u{feff}"
