@@ -17,14 +17,11 @@
 14. No value that's given to an option is silently ignored: `fit` answers each one, and `replay` and `bench` refuse a second.
 
 ## Other rules
-- The bucket starts full, so a trace may open with a whole burst.
 - A packet that needs exactly the credit that's there passes. An empty packet always passes, and one that's larger than the burst size never does.
 - Packets may share an arrival time, and are then decided in the order that they're listed.
 - `replay` accepts a rate of 0, which passes one burst for all time, and a burst of 0. `bench` refuses both, and also a trace that would take over 2^64 ns.
 - `bench` gives no warning if its table can't be written.
-- `bench` makes no packet larger than the burst size.
 - White space is a space, a tab, a CR or a form feed, in a comment as between fields. A vertical tab is text.
-- The error for a bad line gives the line's number, and for a backward time also the packet's index, which doesn't count skipped lines.
 - Input that never ends a line, such as /dev/zero, is read until the run is stopped.
 - An empty trace is valid.
 - A byte-order mark is dropped only at the very start of the input, so one that comes after a header makes line 2 a bad line.
